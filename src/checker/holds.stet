@@ -1,0 +1,84 @@
+// Works out how long each grant was held.
+import records/events { Time, VehicleId }
+import records/floor { Zone }
+
+// What a grant and its release have in common.
+pub data Request { holder: VehicleId, ticket: Int, zone: Zone }
+
+// Here and below, a `line` is a line's number in the log.
+pub data Grant { request: Request, at: Time, expires: Time, line: Int }
+pub data Release { request: Request, at: Time, line: Int }
+
+// It lasts from `from` until just before `to`. With no `release_line`, it lasted until it expired.
+pub data Hold {
+  holder: VehicleId,
+  zone: Zone,
+  from: Time,
+  to: Time,
+  grant_line: Int,
+  release_line: Int?,
+}
+
+spec fn gives_up(release: Release, grant: Grant) -> Bool {
+  release.request.holder == grant.request.holder
+    and release.request.ticket == grant.request.ticket
+    and release.request.zone.number == grant.request.zone.number
+    and release.at >= grant.at
+}
+
+// The hold begins with the grant, and ends at its expiry or its first release, whichever is sooner.
+spec fn is_hold_of(hold: Hold, grant: Grant, releases: [Release]) -> Bool {
+  hold.holder == grant.request.holder
+    and hold.zone == grant.request.zone
+    and hold.from == grant.at
+    and hold.to <= grant.expires
+    and (every release in releases {
+      if gives_up(release, grant) { hold.to <= release.at }
+    })
+    and (hold.to == grant.expires
+      or any release in releases { gives_up(release, grant) and hold.to == release.at })
+}
+
+fn Request.key(self) -> (Int, Int, Int, Int) {
+  (@holder.number, @holder.life, @ticket, @zone.number)
+}
+
+fn hold_of(grant: Grant, releases: [Release]) -> Hold {
+  proved require releases.sorted((a, b) => (a.request.key(), a.at) < (b.request.key(), b.at))
+  claim is_hold_of(result, grant, releases)
+
+  Request { holder, zone, .. } = grant.request
+  until_expiry = Hold {
+    holder,
+    zone,
+    from: grant.at,
+    to: grant.expires,
+    grant_line: grant.line,
+    release_line: none,
+  }
+
+  key = grant.request.key()
+  index = releases.partition_point(release => (release.request.key(), release.at) < (key, grant.at))
+  release = releases.get(index) else return until_expiry
+  if release.request.key() != key or release.at > grant.expires { return until_expiry }
+  Hold { ..until_expiry, to: release.at, release_line: release.line }
+}
+
+// Returns a hold for each grant. Kills play no part in this: a killed process releases nothing, and
+// nobody else can release for it.
+pub fn rebuild(grants: [Grant], releases: [Release]) -> List<Hold> {
+  claim result.size == grants.size
+  claim every i in 0..grants.size { is_hold_of(result[i], grants[i], releases) }
+
+  // What a process still holds after its last release, as when it's killed, it holds until expiry.
+  claim every i in 0..grants.size {
+    if every release in releases {
+      release.request.holder != result[i].holder or release.at < result[i].to
+    } {
+      result[i].to == grants[i].expires
+    }
+  }
+
+  in_order = releases.sorted_by(release => (release.request.key(), release.at))
+  grants.map(grant => hold_of(grant, in_order))
+}
