@@ -1,0 +1,93 @@
+// Finds the vehicles that held the same floor at the same time.
+import records/events { Time }
+import ./holds { Hold }
+
+// `second` began while `first` was held.
+pub data Conflict { first: Hold, second: Hold }
+
+spec fn is_held_at(hold: Hold, time: Int) -> Bool { hold.from <= time < hold.to }
+
+// This is the specification's rule. A vehicle is the same one after a restart.
+spec fn are_in_conflict(a: Hold, b: Hold) -> Bool {
+  a.holder.number != b.holder.number
+    and a.zone.area.intersects(b.zone.area)
+    and max(a.from, b.from) < min(a.to, b.to)
+}
+
+spec fn reports(found: [Conflict], a: Hold, b: Hold) -> Bool {
+  found.has(Conflict { first: a, second: b }) or found.has(Conflict { first: b, second: a })
+}
+
+// The conflicts between `first` and the holds in `later`. It only looks at those that begin before
+// `first` ends, so a run takes time in proportion to its length.
+fn conflicts_with(first: Hold, later: [Hold]) -> List<Conflict> {
+  proved require later.sorted((a, b) => a.from < b.from)
+  proved require every hold in later { first.from <= hold.from }
+  claim every found in result {
+    found.first == first and later.has(found.second) and are_in_conflict(first, found.second)
+  }
+
+  claim every second in later {
+    if are_in_conflict(first, second) { result.has(Conflict { first, second }) }
+  }
+
+  var found = List<Conflict>()
+  for second in later {
+    if second.from >= first.to { break }
+    if second.from < second.to
+        and second.holder.number != first.holder.number
+        and second.zone.area.intersects(first.zone.area) {
+      found.push(Conflict { first, second })
+    }
+  }
+
+  found
+}
+
+pub fn find(holds: [Hold]) -> List<Conflict> {
+  claim every found in result {
+    holds.has(found.first)
+      and holds.has(found.second)
+      and are_in_conflict(found.first, found.second)
+  }
+
+  claim every a in holds {
+    every b in holds {
+      if are_in_conflict(a, b) { reports(result, a, b) }
+    }
+  }
+
+  in_order = holds.sorted_by(hold => hold.from)
+  var found = List<Conflict>()
+  for index, first in in_order {
+    invariant every i in 0..index {
+      every j in i + 1..in_order.size {
+        if are_in_conflict(in_order[i], in_order[j]) {
+          found.has(Conflict { first: in_order[i], second: in_order[j] })
+        }
+      }
+    }
+
+    found.append(conflicts_with(first, in_order[index + 1..]))
+  }
+
+  found
+}
+
+// The harm: if nothing is reported, then no spot on the floor ever had two vehicles' holds on it.
+pub proof fn silence_means_exclusive_use(
+  holds: [Hold],
+  a: Hold,
+  b: Hold,
+  time: Int,
+  x: Int,
+  y: Int,
+) {
+  require holds.has(a), is_held_at(a, time), a.zone.area.has_point(x, y)
+  require holds.has(b), is_held_at(b, time), b.zone.area.has_point(x, y)
+  claim if find(holds).is_empty() { a.holder.number == b.holder.number }
+}
+
+pub fn Conflict.from(self) -> Time { max(@first.from, @second.from) }
+
+pub fn Conflict.to(self) -> Time { min(@first.to, @second.to) }
