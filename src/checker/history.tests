@@ -1,0 +1,74 @@
+import records/floor as floors
+
+fn read(lines: [Str]) -> History {
+  floor = floors.parse("dock 0 0 4 4\nramp 3 0 9 4")
+  var history = History.new()
+  for line in lines { history.add_line(line, floor) }
+  history.close()
+  history
+}
+
+// Reads these lines as the middle of a run in which v1.1 ends at time 90.
+fn read_run(middle: Str) -> History {
+  read("0 runner begin 7 x\n0 v1.1 start\n{middle}\n90 v1.1 end gone\n99 runner finish".lines())
+}
+
+fn stays(middle: Str) -> List<(Int, Int)> {
+  history = read_run(middle)
+  expect history.doubts.is_empty()
+  history.stays.map(stay => (stay.from, stay.to))
+}
+
+fn reasons(history: History) -> List<Text> { history.doubts.map(doubt => doubt.reason) }
+
+test "a vehicle can be in two zones at once" {
+  expect stays("10 v1.1 enter dock\n20 v1.1 enter ramp\n25 v1.1 exit dock\n40 v1.1 exit ramp")
+    == [(10, 25), (20, 40)]
+}
+
+test "a stay with no exit ends at the kill, or else when the process does" {
+  expect stays("10 v1.1 enter dock\n30 v1.1 kill") == [(10, 30)]
+  expect stays("10 v1.1 enter dock") == [(10, 90)]
+}
+
+test "an entry counts even if it's at the exit's time, or just after the kill's" {
+  expect stays("10 v1.1 enter dock\n10 v1.1 exit dock") == [(10, 11)]
+  expect stays("30 v1.1 kill\n31 v1.1 enter dock") == [(31, 32)]
+}
+
+test "a line that makes no sense is a doubt, at that line" {
+  (line, reason) = each(
+    ("nonsense", "a line can't be read"),
+    ("20 v1.1 enter dock", "v1.1 entered a zone that it was already in"),
+    ("20 v1.1 exit ramp", "v1.1 left a zone that it wasn't in"),
+    ("9 v1.1 exit dock", "v1.1 left a zone before it entered it"),
+    ("20 v1.1 trouble ended by itself", "v1.1 ended by itself"),
+    ("20 runner begin 8 x", "the log holds more than one run"),
+  )
+  expect read_run("10 v1.1 enter dock\n{line}").doubts == [Doubt { reason, line: 4 }]
+}
+
+test "a log that's cut short anywhere is in doubt" {
+  lines: List<Str> = [
+    "0 runner begin 7 x",
+    "0 v1.1 start",
+    "10 v1.1 enter dock",
+    "20 v1.1 exit dock",
+    "90 v1.1 end gone",
+    "99 runner finish",
+  ]
+  expect read(lines).doubts.is_empty()
+  expect reasons(read(lines[..each(0..6)])).has("the log stops before the run's end")
+  expect reasons(read(lines[1..])) == ["the log has no beginning"]
+  expect reasons(read(lines.filter(line => not line.contains("end"))))
+    == ["the log stops before the run's end"]
+}
+
+test "an entry in a log that's cut short is still a stay" {
+  expect read(["10 v1.1 enter dock"]).stays.size == 1
+}
+
+test "a run in which nothing moved is in doubt" {
+  expect reasons(read_run("5 v1.1 note idle"))
+    == ["no vehicle entered a zone, so nothing was tried"]
+}
