@@ -1,0 +1,93 @@
+// Runs the checks on a history, and puts what they find into words.
+import records/events { Time }
+import records/floor { Floor }
+import ./conflicts { Conflict }
+import ./history { History }
+import ./holds { Hold }
+import ./trespasses { Stay, Trespass }
+
+pub type Kind = conflict | trespass | doubt
+
+// `lines` are the lines of the log that show it.
+pub data Finding { kind: Kind, text: Text, lines: List<Int> }
+
+type Describer { history: read History, floor: read Floor }
+
+// Returns the conflicts, then the trespasses and then the doubts.
+pub fn find_all(history: History, floor: Floor) -> List<Finding> {
+  describer = Describer { history, floor }
+  var held = holds.rebuild(history.grants, history.releases)
+  var found = conflicts.find(held).map(conflict => describer.conflict(conflict))
+
+  uncovered = trespasses.find(history.stays, held).sorted_by(trespass => trespass.at)
+  held.sort_by(hold => (hold.holder.number, hold.zone.number, hold.from))
+  for trespass in uncovered {
+    found.push(describer.trespass(trespass, latest_hold(trespass.stay, trespass.at, held)))
+  }
+
+  for doubt in history.doubts {
+    lines: List<Int> = if doubt.line is some(line) { [line] } else { [] }
+    found.push(Finding { kind: :doubt, text: doubt.reason, lines })
+  }
+
+  found
+}
+
+// The vehicle's last hold on that zone to begin by `time`, from holds that are sorted that way.
+fn latest_hold(stay: Stay, time: Time, held: [Hold]) -> Hold? {
+  key = (stay.vehicle.number, stay.zone.number, time)
+  hold = try held.get(
+    held.partition_point(each => (each.holder.number, each.zone.number, each.from) <= key) - 1
+  )
+  if hold.holder.number == stay.vehicle.number and hold.zone == stay.zone { hold } else { none }
+}
+
+// A time as the seconds since the run began.
+fn Describer.time(self, time: Int) -> Text {
+  micros = time - (@history.run?.began else 0)
+  sign = if micros < 0 { "-" } else { "" }
+  "{sign}{micros.abs() / 1_000_000}.{(micros.abs() % 1_000_000).zero_pad(6)}s"
+}
+
+fn Describer.add_hold(self, edit finding: Finding, hold: Hold) {
+  finding.text.add("\n  {hold.holder} held {@floor.name(hold.zone)} from {@time(hold.from)} until ")
+  finding.lines.push(hold.grant_line)
+  if hold.release_line is some(line) {
+    finding.text.add("it released it at {@time(hold.to)}.")
+    finding.lines.push(line)
+    return
+  }
+
+  finding.text.add("its grant expired at {@time(hold.to)}.")
+  if @history.kills.get(:vehicle(hold.holder)) is some(kill) and kill.at < hold.to {
+    finding.text.add(" It was killed at {@time(kill.at)}.")
+    finding.lines.push(kill.line)
+  }
+}
+
+fn Describer.conflict(self, conflict: Conflict) -> Finding {
+  Conflict { first, second } = conflict
+  both = "{first.holder} and {second.holder} held the same floor"
+  text = "{both} from {@time(conflict.from())} to {@time(conflict.to())}"
+  var finding = Finding { kind: :conflict, text, lines: [] }
+  @add_hold(edit finding, first)
+  @add_hold(edit finding, second)
+
+  starts = @history.controller_starts
+  if starts.get(starts.partition_point(start => start.at <= second.from) - 1) is some(start)
+      and start.at > first.from {
+    finding.text.add("\n  The controller restarted between the two grants, at {@time(start.at)}.")
+    finding.lines.push(start.line)
+  }
+
+  finding
+}
+
+fn Describer.trespass(self, trespass: Trespass, latest: Hold?) -> Finding {
+  Trespass { stay, at } = trespass
+  text = "{stay.vehicle} was inside {@floor.name(stay.zone)} without a grant at {@time(at)}"
+  var finding = Finding { kind: :trespass, text, lines: [stay.enter_line, stay.last_line] }
+  finding.text.add("\n  It was inside from {@time(stay.from)} to {@time(stay.to)}.")
+  if latest is some(hold) { @add_hold(edit finding, hold) }
+  finding
+}

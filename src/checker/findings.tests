@@ -1,0 +1,82 @@
+import records/floor as floors
+
+// The conflicts and trespasses in a log that begins with this line 1.
+fn violations(log: Str) -> List<Finding> {
+  floor = floors.parse("dock 0 0 4 4\nramp 3 0 9 4\nyard 4 0 9 9")
+  var seen = History.new()
+  for line in "1000000 runner begin 7 x\n{log}".lines() { seen.add_line(line, floor) }
+  seen.close()
+  find_all(seen, floor).filter(finding => finding.kind != :doubt)
+}
+
+const killed_in_dock = """
+  2000000 controller.1 grant v1.1 1 dock 5000000
+  2100000 v1.1 enter dock
+  2500000 v1.1 kill
+  2500900 v1.1 end killed
+  """
+
+test "a killed vehicle holds its zone until the grant expires" {
+  expect violations("{killed_in_dock}\n5000000 controller.1 grant v2.1 1 ramp 8000000").is_empty()
+
+  text = """
+    v1.1 and v2.1 held the same floor from 3.999999s to 4.000000s
+      v1.1 held dock from 1.000000s until its grant expired at 4.000000s. It was killed at 1.500000s.
+      v2.1 held ramp from 3.999999s until its grant expired at 7.000000s.
+    """
+  expect violations("{killed_in_dock}\n4999999 controller.1 grant v2.1 1 ramp 8000000")
+    == [Finding { kind: :conflict, text, lines: [2, 4, 6] }]
+}
+
+test "restarting the vehicle doesn't free its zone, whatever it says" {
+  expect violations("""
+    {killed_in_dock}
+    2600000 v1.2 start
+    2700000 v1.2 release 1 dock
+    3000000 controller.1 grant v2.1 1 dock 6000000
+    """)
+      .map(finding => finding.kind)
+    == [:conflict]
+}
+
+test "a release that the runner read late still counts from its own time" {
+  expect violations("""
+    2000000 controller.1 grant v1.1 1 dock 5000000
+    3000001 controller.1 grant v2.1 1 dock 6000000
+    3000000 v1.1 release 1 dock
+    """)
+    .is_empty()
+}
+
+test "a conflict points to a restart of the controller" {
+  [finding] = violations("""
+    2000000 controller.1 grant v1.1 1 dock 5000000
+    2500000 controller.2 start
+    3000000 controller.2 grant v2.1 1 dock 6000000
+    3500000 v1.1 release 1 dock
+    """)
+    else panic("expected one")
+  expect finding.text.contains("v1.1 held dock from 1.000000s until it released it at 2.500000s.")
+  expect finding.text.ends_with("The controller restarted between the two grants, at 1.500000s.")
+  expect finding.lines == [2, 5, 4, 3]
+}
+
+test "a vehicle that stays too long is shown with the grant that ran out" {
+  text = """
+    v1.1 was inside dock without a grant at 4.000000s
+      It was inside from 1.100000s to 4.000001s.
+      v1.1 held dock from 1.000000s until its grant expired at 4.000000s.
+    """
+  expect violations("""
+    2000000 controller.1 grant v1.1 1 dock 5000000
+    2100000 v1.1 enter dock
+    5000001 v1.1 exit dock
+    """)
+    == [Finding { kind: :trespass, text, lines: [3, 4, 2] }]
+}
+
+test "a vehicle trespasses if it releases before it leaves, or enters another zone" {
+  steps = each("3 v1.1 enter dock\n4 v1.1 release 1 dock\n5 v1.1 exit dock", "3 v1.1 enter ramp")
+  expect violations("2 controller.1 grant v1.1 1 dock 9\n{steps}").map(finding => finding.kind)
+    == [:trespass]
+}
