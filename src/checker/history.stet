@@ -1,4 +1,5 @@
 // Gathers what happened in a run from its log, one line at a time.
+import printf
 import records/events { Entry, Source, Time, VehicleId }
 import records/floor { Floor, Zone }
 import ./holds { Grant, Release, Request }
@@ -69,7 +70,7 @@ fn History.add(edit self, entry: Entry) {
     }
     :kill => @kills[source] = mark
     :end(_) => @end(source, mark)
-    :trouble(what) => @doubt("{source} {what}")
+    :trouble(what) => @doubt("{source} {printf.replace_control_chars(what)}")
     :finish => @is_finished = true
   }
 }
