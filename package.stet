@@ -7,3 +7,4 @@ limits src/main.stet
 // The layers. A restricted folder only computes: it has no clock, no files and no randomness.
 folder src/records restricted
 folder src/checker restricted
+folder src/chaos restricted
