@@ -3,8 +3,11 @@ stet 55 sha384:26ddffcae810c9e652173bd82c143449b901fbec22662ef3d37be99e9c436ea6b
 // All that this program may access. If its code needs more, stet check says what to add.
 limits src/main.stet
   may read args
+  may listen on $--socket
+  may edit $--state
 
 // The layers. A restricted folder only computes: it has no clock, no files and no randomness.
 folder src/records restricted
 folder src/checker restricted
 folder src/chaos restricted
+folder src/simulator trusted

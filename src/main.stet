@@ -3,12 +3,26 @@ import error
 import io
 import checker/report
 import records/floor as floors { Floor }
+import simulator/controller
+import simulator/faults { Fault }
 
 // Soak-tests a zone controller, by killing it and its vehicles at random and checking their logs.
 type Command =
-  | check(folder: cli.File)  // check the log of an earlier run
+  | check(folder: cli.File)        // check the log of an earlier run
+  | controller(ControllerOptions)  // be the built-in controller (a run starts this)
+
+data ControllerOptions {
+  floor: cli.File,
+  socket: cli.File,  // where to listen
+  state: cli.File,   // where to keep the grants across restarts
+  lease_ms: LeaseMs,
+  fault: Fault?,
+}
+
+type LeaseMs = Int where it >= 1
 
 Command is cli.Cli
+ControllerOptions is cli.Cli { fault as "--fault" }
 
 // The exit code if the command couldn't be carried out. A verdict has one of its own.
 const failed: u8 = 2
@@ -30,11 +44,24 @@ fn check(folder: Path) -> u8 {
   exit_code
 }
 
+fn be_controller(options: ControllerOptions) -> u8 {
+  settings = controller.Settings {
+    socket: options.socket.path(),
+    state: options.state.path(),
+    lease: Duration.from_ms(options.lease_ms),
+    fault: options.fault,
+  }
+
+  controller.serve(read_floor(options.floor.path()), settings)
+  0
+}
+
 fn main() -> u8 {
   command = cli.read<Command>("soak") catch e { return cli.report(e) }
   {
     match command {
       :check(folder) => check(folder.path())
+      :controller(options) => be_controller(options)
     }
   } catch e {
     io.report(failed, "soak: {e}")

@@ -48,15 +48,17 @@ fn parse_number(word: Str) -> Int? { Int.of(try word.to_u64()) }
 
 pub fn parse_time(word: Str) -> Time? { Time.of(try parse_number(word)) }
 
-pub fn parse_vehicle(word: Str) -> VehicleId? {
-  (number, life) = (try word.strip_prefix("v")).cut('.')
-  VehicleId { number: try parse_number(number), life: try parse_number(try life) }
+pub VehicleId is FromText {
+  fn read(word: Str) -> VehicleId? {
+    (number, life) = (try word.strip_prefix("v")).cut('.')
+    VehicleId { number: try parse_number(number), life: try parse_number(try life) }
+  }
 }
 
 fn parse_source(word: Str) -> Source? {
   if word == "runner" { return :runner }
   if word.strip_prefix("controller.") is some(life) { return :controller(try parse_number(life)) }
-  :vehicle(try parse_vehicle(word))
+  :vehicle(try VehicleId.read(word))
 }
 
 // Reads what a child may say for itself, such as `enter dock`.
@@ -65,7 +67,7 @@ pub fn parse_child_event(text: Str, source: Source, floor: Floor) -> Event? {
 
   match (source, text.words().list()) {
     (:controller(_), ["grant", holder, ticket, zone, expires]) => :grant(
-      holder: try parse_vehicle(holder),
+      holder: try VehicleId.read(holder),
       ticket: try parse_number(ticket),
       zone: try floor.find(zone),
       expires: try parse_time(expires),
