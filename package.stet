@@ -5,6 +5,7 @@ limits src/main.stet
   may read args
   may listen on $--socket
   may edit $--state
+  may connect to $--socket
 
 // The layers. A restricted folder only computes: it has no clock, no files and no randomness.
 folder src/records restricted

@@ -1,15 +1,19 @@
 import cli
 import error
 import io
+import sockets
 import checker/report
+import records/events { VehicleId }
 import records/floor as floors { Floor }
 import simulator/controller
 import simulator/faults { Fault }
+import simulator/vehicle
 
 // Soak-tests a zone controller, by killing it and its vehicles at random and checking their logs.
 type Command =
   | check(folder: cli.File)        // check the log of an earlier run
   | controller(ControllerOptions)  // be the built-in controller (a run starts this)
+  | vehicle(VehicleOptions)        // be a built-in vehicle (a run starts these)
 
 data ControllerOptions {
   floor: cli.File,
@@ -19,10 +23,20 @@ data ControllerOptions {
   fault: Fault?,
 }
 
+data VehicleOptions {
+  floor: cli.File,
+  socket: cli.File,  // where the controller listens
+  id: VehicleId,
+  seed: u64,
+  lease_ms: LeaseMs,
+  fault: Fault?,
+}
+
 type LeaseMs = Int where it >= 1
 
 Command is cli.Cli
 ControllerOptions is cli.Cli { fault as "--fault" }
+VehicleOptions is cli.Cli { fault as "--fault" }
 
 // The exit code if the command couldn't be carried out. A verdict has one of its own.
 const failed: u8 = 2
@@ -56,12 +70,27 @@ fn be_controller(options: ControllerOptions) -> u8 {
   0
 }
 
+fn be_vehicle(options: VehicleOptions) -> u8 {
+  settings = vehicle.Settings {
+    id: options.id,
+    seed: options.seed,
+    socket: options.socket.path(),
+    lease: Duration.from_ms(options.lease_ms),
+    fault: options.fault,
+  }
+
+  floor = read_floor(options.floor.path())
+  _ = sockets.until_signal([:term], forever, () => vehicle.drive(floor, settings))
+  0
+}
+
 fn main() -> u8 {
   command = cli.read<Command>("soak") catch e { return cli.report(e) }
   {
     match command {
       :check(folder) => check(folder.path())
       :controller(options) => be_controller(options)
+      :vehicle(options) => be_vehicle(options)
     }
   } catch e {
     io.report(failed, "soak: {e}")

@@ -1,7 +1,7 @@
-// These tests start the built-in controller on a simulated machine, and play its vehicles.
+// These tests start the built-in controller and vehicle on a simulated machine, with no runner.
 import net
 import tasks
-import server/scenarios { HostProcess, main_host, start_command, wait }
+import server/scenarios { HostProcess, becomes_true, main_host, start_command, wait }
 import ./main
 
 fn with_floor(scene: fn()) {
@@ -67,5 +67,44 @@ test "of several vehicles that ask for a zone at once, one gets it" with scenari
     _ = start_controller()
     granted = tasks.map_index(5, number => is_granted("v{number}.1", "dock"))
     expect granted.count(each => each) == 1
+  })
+}
+
+fn start_vehicle() -> HostProcess {
+  start_command("vehicle --floor floor --socket sock --id v1.1 --seed 1 --lease-ms 10000")
+}
+
+// The kinds of event that a process has logged.
+fn kinds(process: HostProcess) -> List<Text> {
+  process.stdout().lines().filter_map(line => copy line.words().get(1))
+}
+
+test "a vehicle waits for the controller, and finds it again after a restart" with scenarios {
+  with_floor(() => {
+    vehicle = start_vehicle()
+    wait(5s)
+    expect vehicle.stdout() == ""
+
+    for _ in 0..2 {
+      entries = kinds(vehicle).count(kind => kind == "enter")
+      process = start_controller()
+      wait(5s)
+      process.signal(:kill)
+      wait(5s)
+      expect kinds(vehicle).count(kind => kind == "enter") - entries == kinds(process).size > 0
+    }
+  })
+}
+
+test "a vehicle that's told to stop leaves its zone, and releases all that it holds"
+    with scenarios {
+  with_floor(() => {
+    process = start_controller()
+    vehicle = start_vehicle()
+    expect becomes_true(5s, () => kinds(vehicle).last() == "enter")
+    vehicle.signal(:term)
+    expect vehicle.wait_for_exit(10ms) == 0
+    expect kinds(vehicle).count(kind => kind == "exit") == 1
+    expect kinds(vehicle).count(kind => kind == "release") == kinds(process).size
   })
 }
