@@ -11,4 +11,5 @@ limits src/main.stet
 folder src/records restricted
 folder src/checker restricted
 folder src/chaos restricted
+folder src/collector trusted
 folder src/simulator trusted
