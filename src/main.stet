@@ -1,19 +1,42 @@
 import cli
 import error
 import io
+import shlex
 import sockets
+import chaos/schedule { Percent, Plan, Span, VehicleCount }
 import checker/report
+import collector/soak
 import records/events { VehicleId }
 import records/floor as floors { Floor }
 import simulator/controller
 import simulator/faults { Fault }
 import simulator/vehicle
+import ./launch { Launcher }
 
 // Soak-tests a zone controller, by killing it and its vehicles at random and checking their logs.
 type Command =
+  | run(RunOptions)                // run a soak, and check its log
   | check(folder: cli.File)        // check the log of an earlier run
   | controller(ControllerOptions)  // be the built-in controller (a run starts this)
   | vehicle(VehicleOptions)        // be a built-in vehicle (a run starts these)
+
+data RunOptions {
+  out: cli.File,                  // a new or empty folder for the log
+  seed: u64?,                     // chooses the kill schedule (by default, a new one)
+  vehicles: VehicleCount = 36,    // how many vehicles to run
+  duration: Span = 1h,            // how long to run
+  kill_every: Span = 1s,          // the average time between kills
+  max_downtime: Span = 2s,        // the longest wait before a restart
+  controller_share: Percent = 5,  // the percentage of kills that are aimed at the controller
+  lease: Span = 5s,               // how long a grant should last
+  floor: cli.File?,               // the zones (by default, a grid of lanes and crossings)
+  controller: cli.Setting?,       // the controller to run, in place of the built-in one
+  vehicle: cli.Setting?,          // the vehicle to run, in place of the built-in one
+  fault: Fault?,                  // a bug to plant in a built-in program
+}
+  where fault is not some(planted)
+      or (if planted.is_in_vehicle() { vehicle } else { controller }) is none,
+    "that --fault is in a built-in program which this run replaces"
 
 data ControllerOptions {
   floor: cli.File,
@@ -35,6 +58,14 @@ data VehicleOptions {
 type LeaseMs = Int where it >= 1
 
 Command is cli.Cli
+
+RunOptions is cli.Cli {
+  out as "--out FOLDER"
+  controller as "--controller PROGRAM"
+  vehicle as "--vehicle PROGRAM"
+  fault as "--fault"
+}
+
 ControllerOptions is cli.Cli { fault as "--fault" }
 VehicleOptions is cli.Cli { fault as "--fault" }
 
@@ -48,14 +79,71 @@ fn parse_floor(text: Str, path: Path) -> Floor {
 fn read_floor(path: Path) -> Floor { parse_floor(io.read_text(path), path) }
 
 fn check(folder: Path) -> u8 {
-  floor = read_floor("{folder}/floor.txt")
+  floor = read_floor(launch.floor_file(folder))
   var exit_code = failed
   io.with_stdout(write => {
-    verdict = report.check(floor, each => io.reader("{folder}/run.log").each_line(each), write)
+    verdict = report.check(floor, each => io.reader(launch.log_file(folder)).each_line(each), write)
     exit_code = verdict.exit_code
   })
 
   exit_code
+}
+
+fn RunOptions.plan(self) -> Plan {
+  Plan {
+    seed: @seed else u64(Random.below(1_000_000_000)),
+    vehicles: @vehicles,
+    duration: @duration,
+    kill_every: @kill_every,
+    max_downtime: @max_downtime,
+    controller_share: @controller_share,
+  }
+}
+
+// The options that repeat this run, apart from its seed.
+fn RunOptions.text(self) -> Text {
+  var text = "--vehicles {@vehicles} --duration {@duration} --kill-every {@kill_every}"
+  text.add(
+    " --max-downtime {@max_downtime} --controller-share {@controller_share} --lease {@lease}"
+  )
+  if @floor is some(file) { text.add(" --floor {shlex.quote(file.text())}") }
+  if @controller is some(program) { text.add(" --controller {shlex.quote(program.text())}") }
+  if @vehicle is some(program) { text.add(" --vehicle {shlex.quote(program.text())}") }
+  if @fault is some(fault) { text.add(" --fault {fault.name}") }
+  text
+}
+
+// Keeps a copy of the floor in the folder, for the children and for later checks.
+fn prepare_folder(folder: Path, floor_path: Path?) -> Floor {
+  text = if floor_path is some(path) { io.read_text(path) } else { floors.default_text() }
+  floor = parse_floor(text, floor_path else launch.floor_file(folder))
+
+  // An earlier run's log mustn't be lost, nor its grants be inherited.
+  io.make_folders(folder)
+  if not io.list_names(folder).is_empty() { fail io.error(folder, :not_empty) }
+  io.save_new(launch.floor_file(folder), text)
+  floor
+}
+
+fn run(options: RunOptions) -> u8 {
+  folder = options.out.path()
+  plan = options.plan()
+  floor = prepare_folder(folder, options.floor?.path())
+  launcher = Launcher {
+    folder,
+    seed: plan.seed,
+    lease_ms: options.lease.ms(),
+    controller: options.controller?.setting(),
+    vehicle: options.vehicle?.setting(),
+    fault: options.fault,
+  }
+
+  log = launch.log_file(folder)
+  Log.line(
+    "soak: running for {plan.duration} with seed {plan.seed}, and logging to {log.display()}"
+  )
+  soak.run(plan, options.text(), floor, log, source => launcher.command(source))
+  check(folder)
 }
 
 fn be_controller(options: ControllerOptions) -> u8 {
@@ -88,6 +176,7 @@ fn main() -> u8 {
   command = cli.read<Command>("soak") catch e { return cli.report(e) }
   {
     match command {
+      :run(options) => run(options)
       :check(folder) => check(folder.path())
       :controller(options) => be_controller(options)
       :vehicle(options) => be_vehicle(options)

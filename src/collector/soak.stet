@@ -1,0 +1,79 @@
+// Carries out a kill schedule, and collects the log.
+pub module
+
+import clock
+import sockets { SignalQueue }
+import tasks
+import chaos/schedule { Plan, Step, Target }
+import records/events { Source }
+import records/floor { Floor }
+import ./fleet { Fleet }
+import ./logbook { Logbook }
+
+type Soak { fleet: Fleet, log: Logbook, signals: read SignalQueue, began: MonotonicTime }
+
+// Runs until the plan's time is up, a signal arrives or the log shows trouble. However it ends,
+// the children are then stopped and their output is read to its end. `options` are only logged.
+pub fn run(
+  plan: Plan,
+  options: Str,
+  floor: Floor,
+  log_path: Path,
+  command_for: fn(Source) -> Command,
+) {
+  steps = schedule.steps(plan)
+  sockets.receive_signals([:int, :term, :hup], signals => {
+    var soak = Soak {
+      fleet: Fleet.new(),
+      log: Logbook.create(log_path, floor),
+      signals,
+      began: Clock.monotonic(),
+    }
+
+    soak.log.add(:runner, :begin(plan.seed, options))
+    for step in steps {
+      if not soak.wait_for_turn(step) { break }
+      match step.action {
+        :start => soak.fleet.start(step.target, command_for, edit soak.log)
+        :kill => soak.fleet.kill(step.target, edit soak.log)
+      }
+    }
+
+    soak.wait_until(plan.duration)
+
+    // The controller goes last, so that the vehicles can release their zones.
+    soak.stop(soak.fleet.targets().filter(target => target != :controller))
+    soak.stop(soak.fleet.targets())
+    soak.log.add(:runner, :finish)
+    soak.log.close()
+  })
+}
+
+// Waits until the children have done something, or for `limit`, and logs it.
+fn Soak.collect(edit self, limit: Duration) {
+  @log.flush()
+  (_, signal) = tasks.race(() => @fleet.wait(), () => @signals.next(limit))
+  @fleet.collect(edit @log)
+  if signal is some(kind) {
+    @log.add(:runner, :trouble("was stopped early by SIG{kind.name.upper_ascii()}"))
+  }
+}
+
+fn Soak.wait_until(edit self, time: Duration) {
+  while not @log.has_trouble and clock.since(@began) < time { @collect(time - clock.since(@began)) }
+}
+
+// On a busy machine a step may be late, but it's never skipped or taken out of order. Returns false
+// if the run has to end.
+fn Soak.wait_for_turn(edit self, step: Step) -> Bool {
+  @wait_until(step.at)
+
+  // Two controllers at once would be the runner's bug, and not theirs.
+  while step.action == :start and @fleet.has(step.target) { @collect(forever) }
+  not @log.has_trouble
+}
+
+fn Soak.stop(edit self, targets: [Target]) {
+  for target in targets { @fleet.stop(target) }
+  while targets.any(target => @fleet.has(target)) { @collect(forever) }
+}
