@@ -1,5 +1,9 @@
 // These tests run whole soaks on a simulated machine, with the built-in programs as children.
-import server/scenarios { CommandResult, read_file, run_command }
+import exec { Script }
+import unix
+import server/scenarios {
+  CommandResult, read_file, run_command, set_disk_fault, start_command, wait, write_file,
+}
 import ./main
 
 const floor = "dock 0 0 4 4\nramp 3 0 9 4\nyard 8 0 12 9\ngate 20 0 24 4"
@@ -28,5 +32,107 @@ test "the built-in controller stays safe, and a later check says the same" with 
     expect log().contains(" controller.1 kill\n") and log().contains(" controller.2 grant ")
     expect log().contains(" v1.1 kill\n") and log().contains(" v1.2 enter ")
     expect run_command("check out") == CommandResult { stdout: result.stdout }
+  })
+}
+
+test "each planted fault is caught" with scenarios {
+  (fault, heading, clue) = each(
+    ("forgetful", "CONFLICT", "The controller restarted between the two grants"),
+    ("hasty", "CONFLICT", "It was killed at"),
+    ("shortsighted", "CONFLICT", "held ramp"),
+    ("reckless", "TRESPASS", "without a grant"),
+  )
+  with_soak(() => {
+    result = run_command("run --out out --seed 1 {small} --fault {fault}")
+    expect result.exit_code == 1 and verdict(result).starts_with("UNSAFE")
+    expect result.stdout.starts_with("{heading} (seed 1): ") and result.stdout.contains(clue)
+  })
+}
+
+// Every process that the log starts also ends in it, and nothing follows the runner's last line.
+fn expect_all_collected() {
+  lines = log().lines().map(line => copy line)
+  started = lines.filter(line => line.ends_with(" start")).map(line => copy line.words().list()[1])
+  ended = lines.filter(line => line.contains(" end ")).map(line => copy line.words().list()[1])
+  expect not started.is_empty() and started.sorted() == ended.sorted()
+  expect lines[lines.size - 1].ends_with(" runner finish")
+}
+
+test "a signal ends the run in good order, and what was logged is checked" with scenarios {
+  (signal, name) = each((unix.SignalKind.int, "SIGINT"), (:term, "SIGTERM"), (:hup, "SIGHUP"))
+  with_soak(() => {
+    runner = start_command("run --out out --seed 1 {small}")
+    wait(3s)
+    runner.signal(signal)
+    expect runner.wait_for_exit(1s) == 3
+    expect runner.stdout().starts_with("DOUBT (seed 1): runner was stopped early by {name}\n")
+    expect runner.stdout().ends_with("INCONCLUSIVE: 0 conflicts, 0 trespasses, 1 doubt\n")
+    expect_all_collected()
+  })
+}
+
+test "a child that ignores SIGTERM is killed, and its last words are kept" with scenarios {
+  with_soak(() => {
+    Exec.register("stubborn", Script {
+      steps: [:sleep(3s), :stderr("still here"), :sleep(1h)],
+      ignores_signals: true,
+    })
+
+    _ = run_command(
+      "run --out out --vehicles 1 --duration 1s --kill-every 1h --seed 1 --vehicle stubborn"
+    )
+    expect log().contains(" v1.1 note still here\n") and log().contains(" v1.1 end signal 9\n")
+    expect_all_collected()
+  })
+}
+
+test "a child that misbehaves ends the run at once, with no verdict" with scenarios {
+  (script, doubt) = each(
+    (Script { steps: [:sleep(50ms)], code: 7 }, "ended by itself (exit code 7)"),
+    (Script { steps: [:sleep(50ms)] }, "ended by itself (exit code 0)"),
+    (Script { runnable: false }, "couldn't be started (it isn't a program)"),
+    (Script { steps: [:stdout("hi\n"), :sleep(1h)] }, "wrote a line that isn't an event: hi"),
+  )
+  with_soak(() => {
+    Exec.register("theirs", script)
+    runner = start_command("run --out out --seed 1 {small} --controller theirs")
+    expect runner.wait_for_exit(1s) == 3
+    expect runner.stdout().starts_with("DOUBT (seed 1): controller.1 {doubt}\n")
+    expect_all_collected()
+  })
+}
+
+test "a full disk ends the run, and its log never passes" with scenarios {
+  with_soak(() => {
+    runner = start_command("run --out out --seed 1 {small}")
+    wait(3s)
+    set_disk_fault(:full)
+    expect runner.wait_for_exit(2s) == 2
+    expect runner.stdout() == "" and runner.stderr().contains("out/run.log")
+    set_disk_fault(:ok)
+    expect run_command("check out").exit_code == 3
+  })
+}
+
+test "an earlier run's folder is left alone" with scenarios {
+  with_soak(() => {
+    write_file("out/run.log", "precious")
+    expect run_command("run --out out {small}").exit_code == 2
+    expect log() == "precious" and Exec.calls.is_empty()
+  })
+}
+
+test "options that can't be used start nothing" with scenarios {
+  options = each(
+    "--vehicles 0",
+    "--duration 0s",
+    "--controller-share 101",
+    "--floor missing",
+    "--fault hasty --controller theirs",
+    "--fault reckless --vehicle theirs",
+  )
+  with_soak(() => {
+    expect run_command("run --out out {options}").exit_code == 2
+    expect read_file("out/floor.txt") is none and Exec.calls.is_empty()
   })
 }
