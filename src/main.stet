@@ -21,7 +21,8 @@ type Command =
   | vehicle(VehicleOptions)        // be a built-in vehicle (a run starts these)
 
 data RunOptions {
-  out: cli.File,                  // a new or empty folder for the log
+  out: cli.File?,                 // a new or empty folder for the log
+  dry_run: Bool,                  // print the kill schedule, and start nothing
   seed: u64?,                     // chooses the kill schedule (by default, a new one)
   vehicles: VehicleCount = 36,    // how many vehicles to run
   duration: Span = 1h,            // how long to run
@@ -125,9 +126,21 @@ fn prepare_folder(folder: Path, floor_path: Path?) -> Floor {
   floor
 }
 
+fn print_schedule(plan: Plan) {
+  io.with_stdout(write => {
+    write("seed {plan.seed}\n")
+    for step in schedule.steps(plan) { write("{step}\n") }
+  })
+}
+
 fn run(options: RunOptions) -> u8 {
-  folder = options.out.path()
   plan = options.plan()
+  if options.dry_run {
+    print_schedule(plan)
+    return 0
+  }
+
+  folder = options.out?.path() else return cli.report(cli.invalid("soak", "--out is needed"))
   floor = prepare_folder(folder, options.floor?.path())
   launcher = Launcher {
     folder,

@@ -136,3 +136,46 @@ test "options that can't be used start nothing" with scenarios {
     expect read_file("out/floor.txt") is none and Exec.calls.is_empty()
   })
 }
+
+// Starting a child takes 2 ms here, so the first five starts can make a step 10 ms late.
+fn expect_log_follows(schedule: Str) {
+  lines = log().lines().map(line => line.words().list())
+  began = lines[0][0].to_int() else panic("a line begins with its time")
+  taken = lines.filter(words => words[2] is "start" | "kill")
+  planned = schedule.lines()[1..].map(line => line.words().list())
+  expect taken.size == planned.size > 5
+
+  for index, step in planned {
+    [time, process, action] = taken[index] else panic("a step has three words")
+    expect action == step[1] and process.cut('.').0 == step[2]
+
+    planned_ms = step[0].replace(".", "").trim_suffix("s").to_int() else panic("not a time")
+    taken_ms = ((time.to_int() else panic("not a time")) - began) / 1000
+    expect 0 <= taken_ms - planned_ms <= 10
+  }
+}
+
+test "a run follows the schedule that a dry run prints" with scenarios {
+  with_soak(() => {
+    planned = run_command("run --dry-run --seed 9 {small}").stdout
+    expect planned.starts_with("seed 9\n0.000s start controller\n") and Exec.calls.is_empty()
+    expect run_command("run --out out --seed 9 {small}").exit_code == 0
+    expect_log_follows(planned)
+  })
+}
+
+test "a run with no seed reports the options that repeat its schedule" with scenarios {
+  with_soak(() => {
+    report = run_command("run --out out {small} --kill-every 700ms --fault hasty").stdout
+    options = report.cut_text("Run with ").1?.cut('\n').0 else panic("no options")
+    expect options.ends_with(" --floor floor --fault hasty")
+    expect_log_follows(run_command("run --dry-run {options}").stdout)
+  })
+}
+
+test "a real run needs a folder" with scenarios {
+  with_soak(() => {
+    result = run_command("run {small}")
+    expect result.exit_code == 2 and result.stderr.contains("--out is needed")
+  })
+}
