@@ -18,3 +18,25 @@
 5. The same seed always gives the same kill schedule.
 6. When a run ends, however it ends, no child is left running and all that each one logged is kept.
 7. A run whose logs are damaged, cut short or empty is never called safe.
+
+## Other rules
+- A hold or a stay doesn't include its last instant, so one may begin just as another ends. A stay
+  always includes the instant of entering.
+- A vehicle is the same one after a restart. It can't conflict with itself, and a grant to its earlier
+  process covers it until that expires.
+- A grant covers only the zone that it names, and not another that lies inside that one.
+- A run ends early if a child can't be started, ends by itself, or logs a line that isn't an event or
+  isn't on the runner's clock. SIGINT, SIGTERM and SIGHUP end it too. The log is checked either way.
+- Vehicles are stopped before the controller, so that they can release their zones.
+- A kill is SIGKILL, and also ends whatever the child started. One that's drawn for something that's
+  already down is left out of the schedule.
+- A longer `--duration` extends a seed's schedule, and doesn't change its beginning.
+- On a busy machine a step may be late, but it's never skipped or taken out of order. A restart waits
+  until the killed process has gone.
+- A last line that a kill may have cut short is kept as a note, and isn't an event.
+- The log is in the order that lines were read, so the times of different processes may be slightly
+  out of order.
+- `--out` has to be a new or empty folder. Unless it's absolute, keep its path under 85 bytes, since
+  the controller's socket goes there.
+- A built-in vehicle takes up to a tenth of `--lease` to cross a zone, and only enters with half of its
+  grant left. If the machine stalls it for longer than that allows, it's reported as a trespass.
