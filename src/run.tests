@@ -179,3 +179,17 @@ test "a real run needs a folder" with scenarios {
     expect result.exit_code == 2 and result.stderr.contains("--out is needed")
   })
 }
+
+test "programs of the user's own get the arguments that the README lists" with scenarios {
+  with_soak(() => {
+    for name in ["boss", "cart"] { Exec.register(name, Script { steps: [:sleep(1h)] }) }
+    _ = run_command(
+      "run --out out --seed 1 --vehicles 1 --duration 1s --kill-every 1h --controller boss --vehicle cart"
+    )
+    shared = "--floor out/floor.txt --socket out/controller.sock"
+    expect Exec.calls.map(words => words.join(" ")) == [
+      "boss {shared} --state out/controller.state --lease-ms 5000",
+      "cart {shared} --id v1.1 --seed 1 --lease-ms 5000",
+    ]
+  })
+}
