@@ -50,8 +50,8 @@ test "each planted fault is caught" with scenarios {
 }
 
 // Every process that the log starts also ends in it, and nothing follows the runner's last line.
-fn expect_all_collected() {
-  lines = log().lines().map(line => copy line)
+fn expect_all_collected(log_text: Str) {
+  lines = log_text.lines()
   started = lines.filter(line => line.ends_with(" start")).map(line => copy line.words().list()[1])
   ended = lines.filter(line => line.contains(" end ")).map(line => copy line.words().list()[1])
   expect not started.is_empty() and started.sorted() == ended.sorted()
@@ -67,7 +67,7 @@ test "a signal ends the run in good order, and what was logged is checked" with 
     expect runner.wait_for_exit(1s) == 3
     expect runner.stdout().starts_with("DOUBT (seed 1): runner was stopped early by {name}\n")
     expect runner.stdout().ends_with("INCONCLUSIVE: 0 conflicts, 0 trespasses, 1 doubt\n")
-    expect_all_collected()
+    expect_all_collected(log())
   })
 }
 
@@ -82,7 +82,7 @@ test "a child that ignores SIGTERM is killed, and its last words are kept" with 
       "run --out out --vehicles 1 --duration 1s --kill-every 1h --seed 1 --vehicle stubborn"
     )
     expect log().contains(" v1.1 note still here\n") and log().contains(" v1.1 end signal 9\n")
-    expect_all_collected()
+    expect_all_collected(log())
   })
 }
 
@@ -98,7 +98,7 @@ test "a child that misbehaves ends the run at once, with no verdict" with scenar
     runner = start_command("run --out out --seed 1 {small} --controller theirs")
     expect runner.wait_for_exit(1s) == 3
     expect runner.stdout().starts_with("DOUBT (seed 1): controller.1 {doubt}\n")
-    expect_all_collected()
+    expect_all_collected(log())
   })
 }
 
@@ -191,5 +191,21 @@ test "programs of the user's own get the arguments that the README lists" with s
       "boss {shared} --state out/controller.state --lease-ms 5000",
       "cart {shared} --id v1.1 --seed 1 --lease-ms 5000",
     ]
+  })
+}
+
+test "whatever fails, a log that passes is a whole one" with scenarios {
+  set_time_limit(120s)
+  with_soak(() => {
+    options = "--floor floor --seed 1 --vehicles 1 --duration 300ms --lease 1s --kill-every 1h"
+    result = simulate(() => run_command("run --out out {options}"))
+
+    // The power may fail after the next command, so this is the time to see what it will check.
+    checked = read_file("out/run.log")
+    is_safe = run_command("check out").exit_code == 0
+    if result.exit_code == 0 { expect is_safe }
+    if is_safe {
+      expect_all_collected(checked else panic("a missing log passed"))
+    }
   })
 }
