@@ -1,15 +1,5 @@
 # Notes
 
-## Open questions
-- **How is the team's own controller driven?** The spec gives no protocol and no log format. So the
-  runner defines both, and has a controller and vehicles of its own that stand in until others are
-  named. A real controller will need an adapter.
-- **Whose word ends a hold?** Only that of the vehicle process that got the grant. A controller that
-  frees a killed vehicle's zone early is the bug to be caught, so it isn't believed, and nor is the
-  vehicle's next process.
-- **Is a killed vehicle still inside its zone?** It holds the zone until its grant expires, and is
-  then taken to have been cleared away. So it isn't reported for never logging an exit.
-
 ## Rules that must always hold
 1. A conflict is reported exactly when two vehicles held zones that intersect at the same time.
 2. A killed vehicle holds its zones until its grants expire.
@@ -20,6 +10,12 @@
 7. A run whose logs are damaged, cut short or empty is never called safe.
 
 ## Other rules
+- The runner defines the protocol and the log's format, and has a controller and vehicles of its own
+  that stand in until others are named. A real controller needs an adapter.
+- Only the vehicle process that got a grant can end its hold early. A controller that frees a killed
+  vehicle's zone is the bug to be caught, so it isn't believed, and nor is the vehicle's next process.
+- A killed vehicle is taken to have been cleared away when its hold runs out. So it isn't reported for
+  never logging an exit.
 - A hold or a stay doesn't include its last instant, so one may begin just as another ends. A stay
   always includes the instant of entering.
 - A vehicle is the same one after a restart. It can't conflict with itself, and a grant to its earlier
