@@ -1,6 +1,6 @@
 // Finds the vehicles that held the same floor at the same time.
 import records/events { Time }
-import ./holds { Hold }
+import ./holds { Grant, Hold, Release, is_held, rebuild }
 
 // `second` began while `first` was held.
 pub data Conflict { first: Hold, second: Hold }
@@ -86,6 +86,15 @@ pub proof fn silence_means_exclusive_use(
   require holds.has(a), is_held_at(a, time), a.zone.area.has_point(x, y)
   require holds.has(b), is_held_at(b, time), b.zone.area.has_point(x, y)
   claim if find(holds).is_empty() { a.holder.number == b.holder.number }
+}
+
+// The opposite harm: a conflict only covers times when, by the log, both vehicles held their zones.
+pub proof fn no_false_alarm(grants: [Grant], releases: [Release], found: Conflict, time: Int) {
+  require found.from() <= time < found.to()
+  claim if find(rebuild(grants, releases)).has(found) {
+    is_held(found.first.request(), time, grants, releases)
+      and is_held(found.second.request(), time, grants, releases)
+  }
 }
 
 pub fn Conflict.from(self) -> Time { max(@first.from, @second.from) }

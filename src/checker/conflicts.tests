@@ -5,7 +5,15 @@ import records/floor { Area, Zone }
 fn hold(vehicle: Int, zone: u8, from: Time, to: Time, life: Int = 1) -> Hold {
   area = Area { left: zone, top: 0, right: i32(zone) + 2, bottom: 1 }
   holder = VehicleId { number: vehicle, life }
-  Hold { holder, zone: Zone { number: zone, area }, from, to, grant_line: 0, release_line: none }
+  Hold {
+    holder,
+    ticket: 1,
+    zone: Zone { number: zone, area },
+    from,
+    to,
+    grant_line: 0,
+    release_line: none,
+  }
 }
 
 test "one microsecond of overlap is a conflict, and a handover isn't" {

@@ -12,11 +12,37 @@ pub data Release { request: Request, at: Time, line: Int }
 // It lasts from `from` until just before `to`. With no `release_line`, it lasted until it expired.
 pub data Hold {
   holder: VehicleId,
+  ticket: Int,
   zone: Zone,
   from: Time,
   to: Time,
   grant_line: Int,
   release_line: Int?,
+}
+
+pub fn Hold.request(self) -> Request { Request { holder: @holder, ticket: @ticket, zone: @zone } }
+
+spec fn is_same_ticket(a: Request, b: Request) -> Bool {
+  a.holder == b.holder and a.ticket == b.ticket and a.zone.number == b.zone.number
+}
+
+spec fn is_released(request: Request, time: Int, releases: [Release]) -> Bool {
+  any release in releases {
+    is_same_ticket(release.request, request) and release.at <= time
+  }
+}
+
+// The rule: some grant of the ticket has begun and hasn't expired, and it hasn't been released yet.
+pub spec fn is_held(request: Request, time: Int, grants: [Grant], releases: [Release]) -> Bool {
+  not is_released(request, time, releases) and any grant in grants {
+    is_same_ticket(grant.request, request) and grant.at <= time < grant.expires
+  }
+}
+
+spec fn has_hold(request: Request, time: Int, holds: [Hold]) -> Bool {
+  any hold in holds {
+    is_same_ticket(hold.request(), request) and hold.from <= time < hold.to
+  }
 }
 
 spec fn gives_up(release: Release, grant: Grant) -> Bool {
@@ -47,9 +73,10 @@ fn hold_of(grant: Grant, releases: [Release]) -> Hold {
   proved require releases.sorted((a, b) => (a.request.key(), a.at) < (b.request.key(), b.at))
   claim is_hold_of(result, grant, releases)
 
-  Request { holder, zone, .. } = grant.request
+  Request { holder, ticket, zone } = grant.request
   until_expiry = Hold {
     holder,
+    ticket,
     zone,
     from: grant.at,
     to: grant.expires,
@@ -67,6 +94,12 @@ fn hold_of(grant: Grant, releases: [Release]) -> Hold {
 // Returns a hold for each grant. Kills play no part in this: a killed process releases nothing, and
 // nobody else can release for it.
 pub fn rebuild(grants: [Grant], releases: [Release]) -> List<Hold> {
+  claim every request: Request {
+    every time: Int {
+      has_hold(request, time, result) == is_held(request, time, grants, releases)
+    }
+  }
+
   claim result.size == grants.size
   claim every i in 0..grants.size { is_hold_of(result[i], grants[i], releases) }
 
