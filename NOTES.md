@@ -2,12 +2,14 @@
 
 ## Rules that must always hold
 1. A conflict is reported exactly when two vehicles held zones that intersect at the same time.
-2. A killed vehicle holds its zones until its grants expire.
+2. A killed vehicle holds its zones until their last renewals expire.
 3. A vehicle that was inside a zone without a grant for it is reported.
 4. Every violation comes with the log lines around it, and the seed.
 5. The same seed always gives the same kill schedule.
 6. When a run ends, however it ends, no child is left running and all that each one logged is kept.
 7. A run whose logs are damaged, cut short or empty is never called safe.
+8. A process holds a ticket's zone at an instant exactly when some grant of that ticket has begun and
+   hasn't expired, and the process hasn't yet released the ticket.
 
 ## Other rules
 - The runner defines the protocol and the log's format, and has a controller and vehicles of its own

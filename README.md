@@ -52,14 +52,19 @@ be flushed by the time given here,** or a kill could lose it.
 | Vehicle | `TIME exit ZONE` | Once it has left |
 | Vehicle | `TIME release TICKET ZONE` | Before it tells the controller |
 
+A release is final: a process can't use a ticket again once it has released it. A ticket here is one
+process's number for one zone. A grant of it at or after the time of its first release holds nothing,
+whether that's a renewal that crossed the release or a first grant that came too late.
+
 If you replace both, they can talk however they like. The built-in ones send lines on the Unix
 socket: `request VEHICLE TICKET ZONE`, which gets `granted EXPIRES` or `refused`, and
 `release VEHICLE TICKET ZONE`, which gets no reply.
 
 ## What's proved
 For any grants, releases and stays in a zone:
-- A hold lasts from its grant until that same process releases it or it expires, whichever is first.
-  So a killed vehicle, which releases nothing more, holds its zones until they expire.
+- A process holds a ticket's zone at an instant exactly when some grant of that ticket has begun and
+  hasn't expired, and that same process hasn't yet released the ticket. So a killed vehicle, which
+  releases nothing more, holds its zones until their last renewals expire.
 - The conflicts that are found are exactly the pairs of holds, by different vehicles, that overlap in
   time on zones that share a point of the floor.
 - A stay is found to be a trespass exactly if, at some instant of it, the vehicle didn't hold the zone.

@@ -45,33 +45,27 @@ spec fn has_hold(request: Request, time: Int, holds: [Hold]) -> Bool {
   }
 }
 
-spec fn gives_up(release: Release, grant: Grant) -> Bool {
-  release.request.holder == grant.request.holder
-    and release.request.ticket == grant.request.ticket
-    and release.request.zone.number == grant.request.zone.number
-    and release.at >= grant.at
-}
-
-// The hold begins with the grant, and ends at its expiry or its first release, whichever is sooner.
-spec fn is_hold_of(hold: Hold, grant: Grant, releases: [Release]) -> Bool {
-  hold.holder == grant.request.holder
-    and hold.zone == grant.request.zone
-    and hold.from == grant.at
-    and hold.to <= grant.expires
-    and (every release in releases {
-      if gives_up(release, grant) { hold.to <= release.at }
-    })
-    and (hold.to == grant.expires
-      or any release in releases { gives_up(release, grant) and hold.to == release.at })
+spec fn begins_with_a_grant(hold: Hold, grants: [Grant], releases: [Release]) -> Bool {
+  not is_released(hold.request(), hold.from, releases)
+    and any grant in grants { grant.request == hold.request() and grant.at == hold.from }
 }
 
 fn Request.key(self) -> (Int, Int, Int, Int) {
   (@holder.number, @holder.life, @ticket, @zone.number)
 }
 
-fn hold_of(grant: Grant, releases: [Release]) -> Hold {
+// The hold begins with the grant, and ends at its expiry or its ticket's first release, whichever
+// is sooner. There's none if the ticket has already been released.
+fn hold_of(grant: Grant, releases: [Release]) -> Hold? {
   proved require releases.sorted((a, b) => (a.request.key(), a.at) < (b.request.key(), b.at))
-  claim is_hold_of(result, grant, releases)
+  claim (result is none) == is_released(grant.request, grant.at, releases)
+  claim if result is some(hold) {
+    hold.request() == grant.request
+      and hold.from == grant.at
+      and hold.to <= grant.expires
+      and not is_released(grant.request, hold.to - 1, releases)
+      and (hold.to == grant.expires or is_released(grant.request, hold.to, releases))
+  }
 
   Request { holder, ticket, zone } = grant.request
   until_expiry = Hold {
@@ -85,14 +79,16 @@ fn hold_of(grant: Grant, releases: [Release]) -> Hold {
   }
 
   key = grant.request.key()
-  index = releases.partition_point(release => (release.request.key(), release.at) < (key, grant.at))
+  index = releases.partition_point(release => release.request.key() < key)
   release = releases.get(index) else return until_expiry
-  if release.request.key() != key or release.at > grant.expires { return until_expiry }
+  if release.request.key() != key { return until_expiry }
+  if release.at <= grant.at { return none }
+  if release.at > grant.expires { return until_expiry }
   Hold { ..until_expiry, to: release.at, release_line: release.line }
 }
 
-// Returns a hold for each grant. Kills play no part in this: a killed process releases nothing, and
-// nobody else can release for it.
+// Kills play no part in this: a killed process releases nothing, and nobody else can release for
+// it.
 pub fn rebuild(grants: [Grant], releases: [Release]) -> List<Hold> {
   claim every request: Request {
     every time: Int {
@@ -100,18 +96,17 @@ pub fn rebuild(grants: [Grant], releases: [Release]) -> List<Hold> {
     }
   }
 
-  claim result.size == grants.size
-  claim every i in 0..grants.size { is_hold_of(result[i], grants[i], releases) }
+  // A grant that comes after its release isn't even shown as an empty hold.
+  claim every hold in result { begins_with_a_grant(hold, grants, releases) }
 
-  // What a process still holds after its last release, as when it's killed, it holds until expiry.
-  claim every i in 0..grants.size {
-    if every release in releases {
-      release.request.holder != result[i].holder or release.at < result[i].to
-    } {
-      result[i].to == grants[i].expires
+  // What a process never releases, as when it's killed, it holds until each grant of it has
+  // expired.
+  claim every grant in grants {
+    if every release in releases { not is_same_ticket(release.request, grant.request) } {
+      every time in grant.at..grant.expires { has_hold(grant.request, time, result) }
     }
   }
 
   in_order = releases.sorted_by(release => (release.request.key(), release.at))
-  grants.map(grant => hold_of(grant, in_order))
+  grants.filter_map(grant => hold_of(grant, in_order))
 }

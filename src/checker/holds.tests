@@ -13,7 +13,7 @@ fn ending(releases: [Release]) -> (Int, Int?) {
 test "a hold ends at its first release" {
   expect ending([Release { request, at: 40, line: 2 }, Release { request, at: 30, line: 3 }])
     == (30, 3)
-  expect ending([Release { request, at: 10, line: 2 }]) == (10, 2)
+  expect ending([Release { request, at: 11, line: 2 }]) == (11, 2)
 }
 
 test "a hold that isn't released in time ends when it expires" {
@@ -21,16 +21,18 @@ test "a hold that isn't released in time ends when it expires" {
   expect ending([Release { request, at: 51, line: 2 }]) == (50, none)
 }
 
-test "a release from before the grant doesn't end it" {
-  expect ending([Release { request, at: 9, line: 2 }]) == (50, none)
+test "a grant at or after its ticket's first release isn't a hold" {
+  grant = Grant { request, at: 10, expires: each(5, 10, 50), line: 1 }
+  releases = [Release { request, at: 30, line: 2 }, Release { request, at: each(9, 10), line: 3 }]
+  expect rebuild([grant], releases).is_empty()
 }
 
-test "nor does one by a restarted or another vehicle, or of another ticket or zone" {
+test "a release by a restarted or another vehicle, or of another ticket or zone, doesn't count" {
   other = each(
     Request { ..request, holder: VehicleId { number: 1, life: 2 } },
     Request { ..request, holder: VehicleId { number: 2, life: 1 } },
     Request { ..request, ticket: 6 },
     Request { ..request, zone: Zone { ..dock, number: 1 } },
   )
-  expect ending([Release { request: other, at: 30, line: 2 }]) == (50, none)
+  expect ending([Release { request: other, at: each(9, 30), line: 2 }]) == (50, none)
 }
