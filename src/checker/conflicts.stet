@@ -1,6 +1,6 @@
 // Finds the vehicles that held the same floor at the same time.
 import records/events { Time }
-import ./holds { Grant, Hold, Release, is_held, rebuild }
+import ./holds { Grant, Hold, Release, are_separate, is_held, rebuild }
 
 // `second` began while `first` was held.
 pub data Conflict { first: Hold, second: Hold }
@@ -18,6 +18,15 @@ spec fn reports(found: [Conflict], a: Hold, b: Hold) -> Bool {
   found.has(Conflict { first: a, second: b }) or found.has(Conflict { first: b, second: a })
 }
 
+// No pair of holds is there twice, in either order.
+spec fn has_no_repeats(found: [Conflict]) -> Bool {
+  every j, b in found {
+    every a in found[..j] {
+      a != b and a != Conflict { first: b.second, second: b.first }
+    }
+  }
+}
+
 // The conflicts between `first` and the holds in `later`. It only looks at those that begin before
 // `first` ends, so a run takes time in proportion to its length.
 fn conflicts_with(first: Hold, later: [Hold]) -> List<Conflict> {
@@ -31,8 +40,18 @@ fn conflicts_with(first: Hold, later: [Hold]) -> List<Conflict> {
     if are_in_conflict(first, second) { result.has(Conflict { first, second }) }
   }
 
+  claim if are_separate(later) { has_no_repeats(result) }
+
   var found = List<Conflict>()
-  for second in later {
+  for index, second in later {
+    invariant every each in found {
+      each.first == first
+        and later[..index].has(each.second)
+        and are_in_conflict(first, each.second)
+    }
+
+    invariant if are_separate(later) { has_no_repeats(found) }
+
     if second.from >= first.to { break }
     if second.from < second.to
         and second.holder.number != first.holder.number
@@ -57,7 +76,10 @@ pub fn find(holds: [Hold]) -> List<Conflict> {
     }
   }
 
+  claim if are_separate(holds) { has_no_repeats(result) }
+
   in_order = holds.sorted_by(hold => hold.from)
+  prove if are_separate(holds) { are_separate(in_order) }
   var found = List<Conflict>()
   for index, first in in_order {
     invariant every i in 0..index {
@@ -67,6 +89,12 @@ pub fn find(holds: [Hold]) -> List<Conflict> {
         }
       }
     }
+
+    invariant every each in found {
+      in_order[..index].has(each.first) and are_in_conflict(each.first, each.second)
+    }
+
+    invariant if are_separate(in_order) { has_no_repeats(found) }
 
     found.append(conflicts_with(first, in_order[index + 1..]))
   }

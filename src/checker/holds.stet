@@ -50,6 +50,15 @@ spec fn begins_with_a_grant(hold: Hold, grants: [Grant], releases: [Release]) ->
     and any grant in grants { grant.request == hold.request() and grant.at == hold.from }
 }
 
+// No two holds of one ticket overlap or touch.
+pub spec fn are_separate(holds: [Hold]) -> Bool {
+  every j, b in holds {
+    every a in holds[..j] {
+      not is_same_ticket(a.request(), b.request()) or a.to < b.from or b.to < a.from
+    }
+  }
+}
+
 fn Request.key(self) -> (Int, Int, Int, Int) {
   (@holder.number, @holder.life, @ticket, @zone.number)
 }
@@ -95,6 +104,9 @@ pub fn rebuild(grants: [Grant], releases: [Release]) -> List<Hold> {
       has_hold(request, time, result) == is_held(request, time, grants, releases)
     }
   }
+
+  // So each hold is a whole, unbroken time for which its ticket was held.
+  claim are_separate(result)
 
   // A grant that comes after its release isn't even shown as an empty hold.
   claim every hold in result { begins_with_a_grant(hold, grants, releases) }
