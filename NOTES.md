@@ -1,7 +1,8 @@
 # Notes
 
 ## Rules that must always hold
-1. A conflict is reported exactly when two vehicles held zones that intersect at the same time.
+1. A conflict is reported exactly when two vehicles' holds overlap in time on zones that intersect,
+   and once for each such pair of holds.
 2. A killed vehicle holds its zones until their last renewals expire.
 3. A vehicle that was inside a zone without a grant for it is reported.
 4. Every violation comes with the log lines around it, and the seed.
@@ -22,6 +23,14 @@
   always includes the instant of entering.
 - A vehicle is the same one after a restart. It can't conflict with itself, and a grant to its earlier
   process covers it until that expires.
+- A renewal never shortens a hold, and one that's logged after a kill still lengthens it. Grants of
+  different tickets stay separate holds.
+- A violation describes the whole hold. Its excerpt marks the hold's first grant and its release. If
+  the hold ran out, it marks the first grant, the earliest grant that has the final expiry, and any
+  kill before that expiry. Grants at the same time go in the log's order.
+- "Between the two grants" means the first grant of each hold. "Checked N grants" counts every grant
+  line, even one that holds nothing.
+- A trespass is shown with the vehicle's last hold on that zone to have begun by then.
 - A grant covers only the zone that it names, and not another that lies inside that one.
 - A run ends early if a child can't be started, ends by itself, or logs a line that isn't an event or
   isn't on the runner's clock. SIGINT, SIGTERM and SIGHUP end it too. The log is checked either way.

@@ -56,6 +56,10 @@ A release is final: a process can't use a ticket again once it has released it. 
 process's number for one zone. A grant of it at or after the time of its first release holds nothing,
 whether that's a renewal that crossed the release or a first grant that came too late.
 
+The grants of one ticket that overlap or touch in time are one **hold**. It lasts from the first of
+them until the release or their latest expiry, whichever is sooner. A renewal that comes after the
+hold has run out begins a new one, and nothing is held in between.
+
 If you replace both, they can talk however they like. The built-in ones send lines on the Unix
 socket: `request VEHICLE TICKET ZONE`, which gets `granted EXPIRES` or `refused`, and
 `release VEHICLE TICKET ZONE`, which gets no reply.
@@ -65,8 +69,9 @@ For any grants, releases and stays in a zone:
 - A process holds a ticket's zone at an instant exactly when some grant of that ticket has begun and
   hasn't expired, and that same process hasn't yet released the ticket. So a killed vehicle, which
   releases nothing more, holds its zones until their last renewals expire.
+- No two holds of one ticket overlap or touch, so renewals never split a hold.
 - The conflicts that are found are exactly the pairs of holds, by different vehicles, that overlap in
-  time on zones that share a point of the floor.
+  time on zones that share a point of the floor. Each pair is found once.
 - A stay is found to be a trespass exactly if, at some instant of it, the vehicle didn't hold the zone.
 - The outages that a seed draws never kill something that's already down.
 
@@ -75,8 +80,9 @@ numbers, so a schedule depends only on its seed and options.
 
 ## What's only tested
 Reading the log into grants, releases and stays, and passing what's found to the report. The report's
-words and excerpts. Turning outages into steps, and carrying them out. Stopping every child and
-reading its last output, which is tested with real processes too. The built-in controller and vehicles.
+words and excerpts, including which of a hold's lines are marked. Turning outages into steps, and
+carrying them out. Stopping every child and reading its last output, which is tested with real
+processes too. The built-in controller and vehicles.
 
 ## The layers
 | Folder | What it does |

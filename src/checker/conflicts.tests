@@ -12,7 +12,7 @@ fn hold(vehicle: Int, zone: u8, from: Time, to: Time, life: Int = 1) -> Hold {
     from,
     to,
     grant_line: 0,
-    release_line: none,
+    ending: :expired(0),
   }
 }
 

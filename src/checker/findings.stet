@@ -52,16 +52,19 @@ fn Describer.time(self, time: Int) -> Text {
 fn Describer.add_hold(self, edit finding: Finding, hold: Hold) {
   finding.text.add("\n  {hold.holder} held {@floor.name(hold.zone)} from {@time(hold.from)} until ")
   finding.lines.push(hold.grant_line)
-  if hold.release_line is some(line) {
-    finding.text.add("it released it at {@time(hold.to)}.")
-    finding.lines.push(line)
-    return
-  }
-
-  finding.text.add("its grant expired at {@time(hold.to)}.")
-  if @history.kills.get(:vehicle(hold.holder)) is some(kill) and kill.at < hold.to {
-    finding.text.add(" It was killed at {@time(kill.at)}.")
-    finding.lines.push(kill.line)
+  match hold.ending {
+    :released(line) => {
+      finding.text.add("it released it at {@time(hold.to)}.")
+      finding.lines.push(line)
+    }
+    :expired(line) => {
+      finding.text.add("its grant expired at {@time(hold.to)}.")
+      if line != hold.grant_line { finding.lines.push(line) }
+      if @history.kills.get(:vehicle(hold.holder)) is some(kill) and kill.at < hold.to {
+        finding.text.add(" It was killed at {@time(kill.at)}.")
+        finding.lines.push(kill.line)
+      }
+    }
   }
 }
 

@@ -80,3 +80,41 @@ test "a vehicle trespasses if it releases before it leaves, or enters another zo
   expect violations("2 controller.1 grant v1.1 1 dock 9\n{steps}").map(finding => finding.kind)
     == [:trespass]
 }
+
+test "a vehicle that outstays its renewals is shown with the whole hold" {
+  text = """
+    v1.1 was inside dock without a grant at 6.000000s
+      It was inside from 1.100000s to 6.000001s.
+      v1.1 held dock from 1.000000s until its grant expired at 6.000000s.
+    """
+  expect violations("""
+    2000000 controller.1 grant v1.1 1 dock 5000000
+    2100000 v1.1 enter dock
+    3000000 controller.1 grant v1.1 1 dock 6000000
+    4000000 controller.1 grant v1.1 1 dock 7000000
+    7000001 v1.1 exit dock
+    """)
+    == [Finding { kind: :trespass, text, lines: [3, 6, 2, 5] }]
+}
+
+test "a restart counts as between two grants only if it's between the holds' first ones" {
+  (time, is_between) = each((2500000, true), (3700000, false))
+  [finding] = violations("""
+    2000000 controller.1 grant v1.1 1 dock 5000000
+    {time} controller.2 start
+    3000000 controller.2 grant v1.1 1 dock 6000000
+    3500000 controller.2 grant v2.1 1 dock 6500000
+    4000000 controller.2 grant v2.1 1 dock 7000000
+    """)
+    else panic("expected one")
+  expect finding.text.contains("The controller restarted between the two grants") == is_between
+}
+
+test "holds that begin at the same time are reported in the log's order" {
+  expect violations("""
+    2000000 controller.1 grant v2.1 1 dock 5000000
+    2000000 controller.1 grant v1.1 1 dock 5000000
+    """)
+      .map(finding => finding.lines)
+    == [[2, 3]]
+}

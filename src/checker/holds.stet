@@ -1,15 +1,18 @@
-// Works out how long each grant was held.
+// Works out who held which zones, and when.
 import records/events { Time, VehicleId }
 import records/floor { Zone }
 
-// What a grant and its release have in common.
+// A ticket, which is what a grant, its renewals and its release have in common.
 pub data Request { holder: VehicleId, ticket: Int, zone: Zone }
 
 // Here and below, a `line` is a line's number in the log.
 pub data Grant { request: Request, at: Time, expires: Time, line: Int }
 pub data Release { request: Request, at: Time, line: Int }
 
-// It lasts from `from` until just before `to`. With no `release_line`, it lasted until it expired.
+// The line is that of the release, or else of the earliest grant that has the final expiry.
+pub type Ending = released(line: Int) | expired(line: Int)
+
+// It lasts from `from` until just before `to`. `grant_line` is the line of its first grant.
 pub data Hold {
   holder: VehicleId,
   ticket: Int,
@@ -17,7 +20,7 @@ pub data Hold {
   from: Time,
   to: Time,
   grant_line: Int,
-  release_line: Int?,
+  ending: Ending,
 }
 
 pub fn Hold.request(self) -> Request { Request { holder: @holder, ticket: @ticket, zone: @zone } }
@@ -63,8 +66,8 @@ fn Request.key(self) -> (Int, Int, Int, Int) {
   (@holder.number, @holder.life, @ticket, @zone.number)
 }
 
-// The hold begins with the grant, and ends at its expiry or its ticket's first release, whichever
-// is sooner. There's none if the ticket has already been released.
+// What this grant alone would hold: until its expiry or its ticket's first release, whichever is
+// sooner. That's none if the ticket has already been released.
 fn hold_of(grant: Grant, releases: [Release]) -> Hold? {
   proved require releases.sorted((a, b) => (a.request.key(), a.at) < (b.request.key(), b.at))
   claim (result is none) == is_released(grant.request, grant.at, releases)
@@ -84,7 +87,7 @@ fn hold_of(grant: Grant, releases: [Release]) -> Hold? {
     from: grant.at,
     to: grant.expires,
     grant_line: grant.line,
-    release_line: none,
+    ending: :expired(grant.line),
   }
 
   key = grant.request.key()
@@ -93,11 +96,32 @@ fn hold_of(grant: Grant, releases: [Release]) -> Hold? {
   if release.request.key() != key { return until_expiry }
   if release.at <= grant.at { return none }
   if release.at > grant.expires { return until_expiry }
-  Hold { ..until_expiry, to: release.at, release_line: release.line }
+  Hold { ..until_expiry, to: release.at, ending: :released(release.line) }
 }
 
-// Kills play no part in this: a killed process releases nothing, and nobody else can release for
-// it.
+// Adds `next`, or joins it to the last hold if they're of one ticket and overlap or touch.
+fn add_hold(edit holds: List<Hold>, next: Hold) {
+  proved require every hold in holds {
+    (hold.request().key(), hold.from) <= (next.request().key(), next.from)
+  }
+
+  claim every request: Request {
+    every time: Int {
+      has_hold(request, time, holds)
+        == (has_hold(request, time, old holds) or has_hold(request, time, [next]))
+    }
+  }
+
+  if edit holds.last() is some(last)
+      and last.request().key() == next.request().key()
+      and next.from <= last.to {
+    if next.to > last.to { last = Hold { ..last, to: next.to, ending: next.ending } }
+  } else {
+    holds.push(next)
+  }
+}
+
+// Kills play no part here: a killed process releases nothing, and nobody else can release for it.
 pub fn rebuild(grants: [Grant], releases: [Release]) -> List<Hold> {
   claim every request: Request {
     every time: Int {
@@ -111,14 +135,39 @@ pub fn rebuild(grants: [Grant], releases: [Release]) -> List<Hold> {
   // A grant that comes after its release isn't even shown as an empty hold.
   claim every hold in result { begins_with_a_grant(hold, grants, releases) }
 
-  // What a process never releases, as when it's killed, it holds until each grant of it has
-  // expired.
+  // What a process never releases, as when it's killed, it holds until every renewal has expired.
   claim every grant in grants {
     if every release in releases { not is_same_ticket(release.request, grant.request) } {
       every time in grant.at..grant.expires { has_hold(grant.request, time, result) }
     }
   }
 
-  in_order = releases.sorted_by(release => (release.request.key(), release.at))
-  grants.filter_map(grant => hold_of(grant, in_order))
+  sorted_releases = releases.sorted_by(release => (release.request.key(), release.at))
+  sorted_grants = grants.sorted_by(grant => (grant.request.key(), grant.at))
+  var holds = List<Hold>()
+  for index, grant in sorted_grants {
+    invariant every request: Request {
+      every time: Int {
+        has_hold(request, time, holds)
+          == is_held(request, time, sorted_grants[..index], sorted_releases)
+      }
+    }
+
+    invariant every hold in holds { begins_with_a_grant(hold, sorted_grants, sorted_releases) }
+    invariant every j, b in holds {
+      every a in holds[..j] { (a.request().key(), a.to) < (b.request().key(), b.from) }
+    }
+
+    invariant every hold in holds {
+      every later in sorted_grants[index..] {
+        (hold.request().key(), hold.from) <= (later.request.key(), later.at)
+      }
+    }
+
+    if hold_of(grant, sorted_releases) is some(hold) { add_hold(edit holds, hold) }
+  }
+
+  // Holds that begin at the same time are reported in the log's order.
+  holds.sort_by(hold => hold.grant_line)
+  holds
 }

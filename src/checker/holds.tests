@@ -3,22 +3,22 @@ import records/floor { Area }
 const dock = Zone { number: 0, area: Area { left: 0, top: 0, right: 4, bottom: 4 } }
 const request = Request { holder: VehicleId { number: 1, life: 1 }, ticket: 5, zone: dock }
 
-// When a grant from 10 to 50 stops being held, and the line that released it.
-fn ending(releases: [Release]) -> (Int, Int?) {
+// When a grant from 10 to 50 stops being held, and the line that says so.
+fn ending(releases: [Release]) -> (Int, Ending) {
   hold = rebuild([Grant { request, at: 10, expires: 50, line: 1 }], releases)[0]
   expect hold.from == 10 and hold.grant_line == 1
-  (hold.to, hold.release_line)
+  (hold.to, hold.ending)
 }
 
 test "a hold ends at its first release" {
   expect ending([Release { request, at: 40, line: 2 }, Release { request, at: 30, line: 3 }])
-    == (30, 3)
-  expect ending([Release { request, at: 11, line: 2 }]) == (11, 2)
+    == (30, :released(3))
+  expect ending([Release { request, at: 11, line: 2 }]) == (11, :released(2))
 }
 
 test "a hold that isn't released in time ends when it expires" {
-  expect ending([]) == (50, none)
-  expect ending([Release { request, at: 51, line: 2 }]) == (50, none)
+  expect ending([]) == (50, :expired(1))
+  expect ending([Release { request, at: 51, line: 2 }]) == (50, :expired(1))
 }
 
 test "a grant at or after its ticket's first release isn't a hold" {
@@ -34,5 +34,28 @@ test "a release by a restarted or another vehicle, or of another ticket or zone,
     Request { ..request, ticket: 6 },
     Request { ..request, zone: Zone { ..dock, number: 1 } },
   )
-  expect ending([Release { request: other, at: each(9, 30), line: 2 }]) == (50, none)
+  expect ending([Release { request: other, at: each(9, 30), line: 2 }]) == (50, :expired(1))
+}
+
+// Each grant is its time and its expiry, and the first is on line 1.
+fn renewed(times: [(Time, Time)]) -> List<(Int, Int, Int, Ending)> {
+  grants = List.filled_by(times.size, i => Grant {
+    request,
+    at: times[i].0,
+    expires: times[i].1,
+    line: i + 1,
+  })
+
+  rebuild(grants, []).map(hold => (hold.from, hold.to, hold.grant_line, hold.ending))
+}
+
+test "a hold's first grant, and the one that it ends with, go by time and then by line" {
+  expect renewed([(30, 70), (20, 70), (10, 50)]) == [(10, 70, 3, :expired(2))]
+  expect renewed([(10, 50), (10, 70), (10, 70)]) == [(10, 70, 1, :expired(2))]
+}
+
+test "a renewal that has already expired neither splits a hold nor bridges a gap" {
+  expect renewed([(10, 50), (20, 15), (40, 60)]) == [(10, 60, 1, :expired(3))]
+  expect renewed([(10, 50), (50, 50), (51, 60)])
+    == [(10, 50, 1, :expired(1)), (51, 60, 3, :expired(3))]
 }
