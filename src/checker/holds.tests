@@ -3,6 +3,14 @@ import records/floor { Area }
 const dock = Zone { number: 0, area: Area { left: 0, top: 0, right: 4, bottom: 4 } }
 const request = Request { holder: VehicleId { number: 1, life: 1 }, ticket: 5, zone: dock }
 
+// Each of these differs from `request` in one way.
+const others = [
+  Request { ..request, holder: VehicleId { number: 1, life: 2 } },
+  Request { ..request, holder: VehicleId { number: 2, life: 1 } },
+  Request { ..request, ticket: 6 },
+  Request { ..request, zone: Zone { ..dock, number: 1 } },
+]
+
 // When a grant from 10 to 50 stops being held, and the line that says so.
 fn ending(releases: [Release]) -> (Int, Ending) {
   hold = rebuild([Grant { request, at: 10, expires: 50, line: 1 }], releases)[0]
@@ -28,12 +36,7 @@ test "a grant at or after its ticket's first release isn't a hold" {
 }
 
 test "a release by a restarted or another vehicle, or of another ticket or zone, doesn't count" {
-  other = each(
-    Request { ..request, holder: VehicleId { number: 1, life: 2 } },
-    Request { ..request, holder: VehicleId { number: 2, life: 1 } },
-    Request { ..request, ticket: 6 },
-    Request { ..request, zone: Zone { ..dock, number: 1 } },
-  )
+  other = each(others)
   expect ending([Release { request: other, at: each(9, 30), line: 2 }]) == (50, :expired(1))
 }
 
@@ -58,4 +61,56 @@ test "a renewal that has already expired neither splits a hold nor bridges a gap
   expect renewed([(10, 50), (20, 15), (40, 60)]) == [(10, 60, 1, :expired(3))]
   expect renewed([(10, 50), (50, 50), (51, 60)])
     == [(10, 50, 1, :expired(1)), (51, 60, 3, :expired(3))]
+}
+
+// One ticket's holds, found by walking through time up to its release.
+fn walk(grants: [Grant], releases: [Release]) -> List<Hold> {
+  var holds = List<Hold>(), open: Hold? = none
+  for time in 0..=20 {
+    if releases.first_where(each => each.at == time) is some(release) {
+      if open is some(hold) {
+        holds.push(Hold { ..hold, to: time, ending: :released(release.line) })
+      }
+
+      break
+    }
+
+    for grant in grants.filter(each => each.at == time) {
+      Request { holder, ticket, zone } = grant.request
+      to = grant.expires
+      ending = Ending.expired(grant.line)
+      hold = open else Hold { holder, ticket, zone, from: time, to, grant_line: grant.line, ending }
+      open = if to > hold.to { Hold { ..hold, to, ending } } else { hold }
+    }
+
+    if open is some(hold) and hold.to == time {
+      holds.push(hold)
+      open = none
+    }
+  }
+
+  holds
+}
+
+type Small = u8 where it <= 9
+type Step = grant(at: Small, lease: Small) | release(at: Small)
+
+test "holds and their lines agree with a walk through time" (steps: List<(Bool, Step)>) {
+  other = each(others)
+  var grants = List<Grant>(), releases = List<Release>()
+  for line, (is_other, step) in steps {
+    chosen = if is_other { other } else { request }
+    match step {
+      :grant(at, lease) => grants.push(Grant { request: chosen, at, expires: at + lease, line })
+      :release(at) => releases.push(Release { request: chosen, at, line })
+    }
+  }
+
+  expected = [request, other].flat_map(
+    ticket => walk(
+      grants.filter(each => each.request == ticket),
+      releases.filter(each => each.request == ticket),
+    )
+  )
+  expect rebuild(grants, releases) == expected.sorted_by(hold => hold.grant_line)
 }
