@@ -17,7 +17,8 @@ Each is reported with the seed and the log lines around it. It runs on Linux.
 
 `out/soak run --help` lists the options. The log is run.log in the run's folder. A seed and its
 options repeat the kills, but not the timing of the processes, so a rare race may take several runs.
-Eight hours make about 200 MB of log, which takes 3 seconds and 750 MB of memory to check.
+Eight hours make about 200 MB of log, which takes 3 seconds and 770 MB of memory to check. With 4.7
+million grant lines, from a controller that renews four times a second, it takes 870 MB.
 
 | Exit code | Verdict | Meaning |
 |-|-|-|
