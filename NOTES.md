@@ -41,6 +41,9 @@
 - On a busy machine a step may be late, but it's never skipped or taken out of order. A restart waits
   until the killed process has gone.
 - A last line that a kill may have cut short is kept as a note, and isn't an event.
+- A process's lines lie between its `start` and its `end`, both in the log's order and in time. Any
+  other is a doubt. A release that follows the `end` line frees nothing, but a grant or an entry there
+  is still checked. A release between the `kill` and the `end` counts.
 - The log is in the order that lines were read, so the times of different processes may be slightly
   out of order.
 - `--out` has to be a new or empty folder. Unless it's absolute, keep its path under 85 bytes, since

@@ -6,6 +6,7 @@ mkdir long
 awk 'BEGIN { for (z = 0; z < 130; z++) print "z" z, z * 10, 0, z * 10 + 10, 10 }' > long/floor.txt
 awk 'BEGIN {
   print "0 runner begin 5 --duration 8h"
+  print "0 controller.1 start"
   for (v = 1; v <= 99; v++) print "0 v" v ".1 start"
   for (n = 0; n < 1500000; n++) {
     at = n * 19200; vehicle = "v" (n % 36 + 1) ".1"; zone = "z" (n % 130)
@@ -17,6 +18,7 @@ awk 'BEGIN {
   printf "%.0f controller.1 grant v99.1 1 %s %.0f\n", at + 600099, zone, at + 700000
   printf "%.0f v98.1 enter z0\n%.0f v98.1 exit z0\n", at, at + 1
   for (v = 1; v <= 99; v++) printf "%.0f v%d.1 end exit code 0\n", at + 900000, v
+  printf "%.0f controller.1 end signal 15\n", at + 1000000
   printf "%.0f runner finish\n", at + 1000000
 }' > long/run.log
 
@@ -26,4 +28,4 @@ rm -r long
 test $status = 1
 grep -q '^Checked 1,500,001 grants' report
 grep -q '^UNSAFE: 1 conflict, 1 trespass, 0 doubts$' report
-grep -q '^  > 6000101 .* grant v99.1 ' report
+grep -q '^  > 6000102 .* grant v99.1 ' report

@@ -10,6 +10,7 @@ awk 'function grant(time, request) {
 }
 BEGIN {
   print "0 runner begin 5 --duration 8h"
+  print "0 controller.1 start"
   for (v = 1; v <= 99; v++) print "0 v" v ".1 start"
   for (n = 0; n < 576000; n++) {
     at = n * 50000; vehicle = "v" (n % 36 + 1) ".1"; zone = "z" (n % 40)
@@ -23,6 +24,7 @@ BEGIN {
   }
   grant(at, "v99.1 1 z130")
   for (v = 1; v <= 99; v++) printf "%.0f v%d.1 end exit code 0\n", at + 1900000, v
+  printf "%.0f controller.1 end signal 15\n", at + 2000000
   printf "%.0f runner finish\n", at + 2000000
 }' > long/run.log
 

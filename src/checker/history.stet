@@ -3,6 +3,7 @@ import printf
 import records/events { Entry, Source, Time, VehicleId }
 import records/floor { Floor, Zone }
 import ./holds { Grant, Release, Request }
+import ./roster { Roster }
 import ./trespasses { Stay }
 
 // When something happened, and the number of the line that says so.
@@ -26,7 +27,7 @@ pub type History {
   pub readonly doubts: List<Doubt> = [],
   pub readonly line_count: Size = 0,
   visits: Map<VehicleId, List<Visit>> = Map(),
-  running: Set<Source> = Set(),
+  roster: Roster = Roster.new(),
   is_finished: Bool = false,
 }
 
@@ -48,14 +49,19 @@ fn History.add(edit self, entry: Entry) {
   Entry { at, source, event } = entry
   line = @line_count
   mark = Mark { at, line }
+  problem = @roster.add(entry)
+
+  // Trouble is a doubt already, and the runner may log it after the process's end.
+  if problem is some(found) and event is not :trouble(_) { @doubt("{source} {found.text}") }
+
   match event {
     :grant(holder, ticket, zone, expires) =>
       @grants.push(Grant { request: Request { holder, ticket, zone }, at, expires, line })
-    :release(ticket, zone) => @releases.push(Release {
-      request: Request { holder: vehicle_of(source), ticket, zone },
-      at,
-      line,
-    })
+    // A process that has gone can't free its zones.
+    :release(ticket, zone) => if problem != :after_end {
+      request = Request { holder: vehicle_of(source), ticket, zone }
+      @releases.push(Release { request, at, line })
+    }
     :enter(zone) => @enter(vehicle_of(source), zone, mark)
     :exit(zone) => @exit(vehicle_of(source), zone, mark)
     :note(_) => {}
@@ -64,10 +70,7 @@ fn History.add(edit self, entry: Entry) {
     } else {
       @doubt("the log holds more than one run")
     }
-    :start => {
-      @running.add(source)
-      if source is :controller(_) { @controller_starts.push(mark) }
-    }
+    :start => if source is :controller(_) { @controller_starts.push(mark) }
     :kill => @kills[source] = mark
     :end(_) => @end(source, mark)
     :trouble(what) => @doubt("{source} {printf.replace_control_chars(what)}")
@@ -100,7 +103,6 @@ fn History.exit(edit self, vehicle: VehicleId, zone: Zone, mark: Mark) {
 
 // A killed vehicle's stays end at the kill, though its holds don't.
 fn History.end(edit self, source: Source, mark: Mark) {
-  @running.swap_remove(source)
   :vehicle(vehicle) = source else return
   visits = @visits.swap_remove(vehicle) else return
   last = @kills.get(source) else mark
@@ -133,7 +135,7 @@ pub fn History.close(edit self) {
     @doubts.push(Doubt { reason: "the log has no beginning", line: none })
   }
 
-  if not @is_finished or not @running.is_empty() or not unfinished.is_empty() {
+  if not @is_finished or not @roster.have_all_ended() or not unfinished.is_empty() {
     @doubt("the log stops before the run's end")
   }
 

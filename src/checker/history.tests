@@ -48,6 +48,40 @@ test "a line that makes no sense is a doubt, at that line" {
   expect read_run("10 v1.1 enter dock\n{line}").doubts == [Doubt { reason, line: 4 }]
 }
 
+test "a line outside its process's start and end is a doubt, at that line" {
+  (lines, reason) = each(
+    ("20 v2.1 start\n30 v2.1 end gone\n25 v2.1 note late", "has a line after its end"),
+    ("20 v2.1 start\n30 v2.1 end gone\n40 v2.1 kill", "has a line after its end"),
+    ("20 v2.1 start\n30 v2.1 end gone\n30 v2.1 end gone", "has a line after its end"),
+    ("20 v1.1 note a\n20 v1.1 note b\n30 v2.1 end gone", "has a line with no start before it"),
+    ("20 v1.1 note a\n20 v2.1 start\n20 v2.1 start\n30 v2.1 end gone", "was started twice"),
+    (
+      "20 v1.1 note a\n20 v2.1 start\n19 v2.1 note early\n30 v2.1 end gone",
+      "has a line that's timed before its start",
+    ),
+    ("20 v2.1 start\n31 v2.1 note late\n30 v2.1 end gone", "has a line that's timed after its end"),
+  )
+  process = each("v2.1", "controller.2")
+  expect read_run("10 v1.1 enter dock\n{lines.replace("v2.1", process)}").doubts
+    == [Doubt { reason: "{process} {reason}", line: 6 }]
+}
+
+test "a grant or an entry after its process's end is still checked" {
+  history = read_run("""
+    10 controller.1 start
+    20 controller.1 end gone
+    30 controller.1 grant v1.1 1 dock 50
+    40 v1.1 end gone
+    50 v1.1 enter dock
+    """)
+  expect history.grants.size == 1 and history.stays.size == 1
+}
+
+test "the trouble that the runner logs after an end is one doubt" {
+  lines = "10 v1.1 enter dock\n20 v2.1 start\n30 v2.1 end gone\n31 v2.1 trouble ended by itself"
+  expect reasons(read_run(lines)) == ["v2.1 ended by itself"]
+}
+
 test "a log that's cut short anywhere is in doubt" {
   lines: List<Str> = [
     "0 runner begin 7 x",
