@@ -41,6 +41,8 @@
 - On a busy machine a step may be late, but it's never skipped or taken out of order. A restart waits
   until the killed process has gone.
 - A last line that a kill may have cut short is kept as a note, and isn't an event.
+- A log opens with the runner's `begin` and closes with its `finish`. Lines outside them are a doubt,
+  and are still checked.
 - A process's lines lie between its `start` and its `end`, both in the log's order and in time. Any
   other is a doubt. A release that follows the `end` line frees nothing, but a grant or an entry there
   is still checked. A release between the `kill` and the `end` counts.

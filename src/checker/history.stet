@@ -28,7 +28,7 @@ pub type History {
   pub readonly line_count: Size = 0,
   visits: Map<VehicleId, List<Visit>> = Map(),
   roster: Roster = Roster.new(),
-  is_finished: Bool = false,
+  finish_line: Int? = none,
 }
 
 pub fn History.new() -> History { History {} }
@@ -67,6 +67,7 @@ fn History.add(edit self, entry: Entry) {
     :note(_) => {}
     :begin(seed, options) => if @run is none {
       @run = Run { seed, options, began: at }
+      if line > 1 { @doubt("the log has lines before the run's beginning") }
     } else {
       @doubt("the log holds more than one run")
     }
@@ -74,7 +75,7 @@ fn History.add(edit self, entry: Entry) {
     :kill => @kills[source] = mark
     :end(_) => @end(source, mark)
     :trouble(what) => @doubt("{source} {printf.replace_control_chars(what)}")
-    :finish => @is_finished = true
+    :finish => if @finish_line is none { @finish_line = line }
   }
 }
 
@@ -135,8 +136,12 @@ pub fn History.close(edit self) {
     @doubts.push(Doubt { reason: "the log has no beginning", line: none })
   }
 
-  if not @is_finished or not @roster.have_all_ended() or not unfinished.is_empty() {
+  if @finish_line is none or not @roster.have_all_ended() or not unfinished.is_empty() {
     @doubt("the log stops before the run's end")
+  }
+
+  if @finish_line is some(line) and line < @line_count {
+    @doubts.push(Doubt { reason: "the log goes on after the run's end", line: line + 1 })
   }
 
   if @stays.is_empty() {

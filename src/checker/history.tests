@@ -98,6 +98,15 @@ test "a log that's cut short anywhere is in doubt" {
     == ["the log stops before the run's end"]
 }
 
+test "lines before the run's beginning, or after its end, are one doubt" {
+  run = "0 runner begin 7 x\n0 v1.1 start\n10 v1.1 enter dock\n90 v1.1 end gone\n99 runner finish"
+  extra = "99 v2.1 start\n99 v2.1 end gone"
+  expect read("{extra}\n{run}".lines()).doubts
+    == [Doubt { reason: "the log has lines before the run's beginning", line: 3 }]
+  expect read("{run}\n{each(extra, "99 runner finish")}".lines()).doubts
+    == [Doubt { reason: "the log goes on after the run's end", line: 6 }]
+}
+
 test "an entry in a log that's cut short is still a stay" {
   expect read(["10 v1.1 enter dock"]).stays.size == 1
 }
