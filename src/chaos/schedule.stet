@@ -41,7 +41,13 @@ fn draw_time(edit rng: random.Rng, most: Duration) -> Duration {
   Duration.from_ms(1 + rng.below(most.ms()))
 }
 
+spec fn is_in_plan(target: Target, plan: Plan) -> Bool {
+  target is not :vehicle(number) or 1 <= number <= plan.vehicles
+}
+
 fn draw_target(edit rng: random.Rng, plan: Plan) -> Target {
+  claim is_in_plan(result, plan)
+
   if rng.below(100) < plan.controller_share { return :controller }
   :vehicle(1 + rng.below(plan.vehicles))
 }
@@ -49,7 +55,9 @@ fn draw_target(edit rng: random.Rng, plan: Plan) -> Target {
 // Changing the order of the draws here would change what every recorded seed means.
 fn outages(plan: Plan) -> List<Outage> uses nothing {
   claim every outage in result {
-    0s < outage.from < plan.duration and outage.from <= outage.to
+    0s < outage.from < plan.duration
+      and outage.from < outage.to <= outage.from + plan.max_downtime
+      and is_in_plan(outage.target, plan)
   }
 
   // Nothing is killed while it's down.
@@ -77,14 +85,70 @@ fn outages(plan: Plan) -> List<Outage> uses nothing {
   }
 }
 
+spec fn is_first_start(step: Step, plan: Plan) -> Bool {
+  step.at == 0s and step.action == :start and is_in_plan(step.target, plan)
+}
+
+spec fn is_step_of(step: Step, outage: Outage) -> Bool {
+  step.target == outage.target
+    and step.at == if step.action == :kill { outage.from } else { outage.to }
+}
+
+// The outage has its kill, and its restart unless the run is over by then.
+spec fn is_carried_out(outage: Outage, all: [Step], plan: Plan) -> Bool {
+  all.has(Step { at: outage.from, action: :kill, target: outage.target })
+    and (outage.to >= plan.duration
+      or all.has(Step { at: outage.to, action: :start, target: outage.target }))
+}
+
+// No process has two steps at one time, so their order never depends on how ties are sorted.
+spec fn has_no_ties(all: [Step]) -> Bool {
+  every j, b in all {
+    every a in all[..j] { a.target != b.target or a.at != b.at }
+  }
+}
+
 // Returns the run's steps in order, beginning with a start of each process.
 pub fn steps(plan: Plan) -> List<Step> uses nothing {
-  var all: List<Step> = [Step { at: 0s, action: :start, target: :controller }]
-  for number in 1..=plan.vehicles {
-    all.push(Step { at: 0s, action: :start, target: :vehicle(number) })
+  claim result.sorted((a, b) => a.at < b.at) and has_no_ties(result)
+  claim every step in result { 0s <= step.at < plan.duration }
+
+  // The steps are the first starts and those of the outages, and no others.
+  claim every target: Target {
+    if is_in_plan(target, plan) { result.has(Step { at: 0s, action: :start, target }) }
   }
 
-  for outage in outages(plan) {
+  claim every outage in outages(plan) { is_carried_out(outage, result, plan) }
+  claim every step in result {
+    is_first_start(step, plan) or any outage in outages(plan) { is_step_of(step, outage) }
+  }
+
+  var all: List<Step> = [Step { at: 0s, action: :start, target: :controller }]
+  for index in 0..plan.vehicles {
+    invariant all.size == index + 1
+    invariant every i, step in all {
+      step
+        == Step { at: 0s, action: :start, target: if i == 0 { :controller } else { :vehicle(i) } }
+    }
+
+    all.push(Step { at: 0s, action: :start, target: :vehicle(index + 1) })
+  }
+
+  prove every number in 1..=plan.vehicles { all[number].target == :vehicle(number) }
+  prove all[0].target == :controller
+  drawn = outages(plan)
+  for index, outage in drawn {
+    invariant has_no_ties(all)
+    invariant every step in all { 0s <= step.at < plan.duration }
+    invariant every target: Target {
+      if is_in_plan(target, plan) { all.has(Step { at: 0s, action: :start, target }) }
+    }
+
+    invariant every done in drawn[..index] { is_carried_out(done, all, plan) }
+    invariant every step in all {
+      is_first_start(step, plan) or any done in drawn[..index] { is_step_of(step, done) }
+    }
+
     Outage { target, from, to } = outage
     all.push(Step { at: from, action: :kill, target })
     if to < plan.duration { all.push(Step { at: to, action: :start, target }) }
@@ -92,6 +156,22 @@ pub fn steps(plan: Plan) -> List<Step> uses nothing {
 
   all.sort_by(step => step.at)
   all
+}
+
+// The harm: nothing is killed before it's started, nor started or killed twice in a row.
+pub proof fn starts_and_kills_alternate(plan: Plan, i: Int, j: Int) {
+  spec all = steps(plan)
+  claim if 0 <= j < all.size and all[j].action == :kill {
+    any step in all[..j] { step.target == all[j].target and step.action == :start }
+  }
+
+  claim if 0 <= i < j < all.size
+      and all[i].target == all[j].target
+      and all[i].action == all[j].action {
+    any step in all[i + 1..j] {
+      step.target == all[j].target and step.action != all[j].action
+    }
+  }
 }
 
 pub Step is Shown {
