@@ -10,15 +10,64 @@ pub table Problem | text: Str {
   too_late        | "has a line that's timed after its end"
 }
 
+// Here and in the other modules, a `log` is the entries so far, in the order of their lines.
+pub spec fn has_ended(log: [Entry], source: Source) -> Bool {
+  any entry in log { entry.source == source and entry.event is :end(_) }
+}
+
+// The rule: a process's first line is its only start, and nothing follows its end. No line is timed
+// before that start or after that end.
+pub spec fn is_within_life(log: [Entry], next: Entry) -> Bool {
+  next.source == :runner
+    or ((next.event is :start) == (every entry in log { entry.source != next.source })
+      and not has_ended(log, next.source)
+      and every entry in log {
+        if entry.source == next.source and (entry.event is :start or next.event is :end(_)) {
+          entry.at <= next.at
+        }
+      })
+}
+
+pub spec fn has_every_end(log: [Entry]) -> Bool {
+  every entry in log { entry.source == :runner or has_ended(log, entry.source) }
+}
+
 // `latest` is the greatest time on any of its lines.
 data Life { started: Time = 0, latest: Time = 0, has_ended: Bool = false }
 
-pub type Roster { lives: Map<Source, Life> = Map() }
+spec fn Life.is_of(self, source: Source, log: [Entry]) -> Bool {
+  @has_ended == has_ended(log, source)
+    and (every entry in log {
+      if entry.source == source {
+        entry.at <= @latest and (entry.event is not :start or entry.at <= @started)
+      }
+    })
+    and (any entry in log { entry.source == source and entry.at == @latest })
+    and (@started == 0 or any entry in log {
+      entry.source == source and entry.event is :start and entry.at == @started
+    })
+}
 
-pub fn Roster.new() -> Roster { Roster {} }
+pub type Roster {
+  lives: Map<Source, Life> = Map(),
+  pub readonly log: ProofOnly<List<Entry>> = proof_only([]),
+}
+  claim every entry in @log { entry.source == :runner or @lives.has(entry.source) }
+  claim every source, life in @lives { source != :runner and life.is_of(source, @log) }
+
+pub fn Roster.new() -> Roster {
+  claim result.log.is_empty()
+
+  Roster {}
+}
 
 // Takes each entry of the log in turn, and returns what's wrong with it, if anything.
 pub fn Roster.add(edit self, entry: Entry) -> Problem? {
+  claim @log == old @log + [entry]
+  claim (result is none) == is_within_life(old @log, entry)
+  claim (result == :after_end) == (entry.source != :runner and has_ended(old @log, entry.source))
+
+  @log = proof_only(@log + [entry])
   if entry.source == :runner { return none }
 
   if edit @lives.get(entry.source) is some(life) {
@@ -47,4 +96,8 @@ fn Life.after(self, entry: Entry) -> Life {
   }
 }
 
-pub fn Roster.have_all_ended(self) -> Bool { @lives.all((_, life) => life.has_ended) }
+pub fn Roster.have_all_ended(self) -> Bool {
+  claim result == has_every_end(@log)
+
+  @lives.all((_, life) => life.has_ended)
+}
