@@ -2,10 +2,9 @@ import records/floor as floors
 
 fn read(lines: [Str]) -> History {
   floor = floors.parse("dock 0 0 4 4\nramp 3 0 9 4")
-  var history = History.new()
-  for line in lines { history.add_line(line, floor) }
-  history.close()
-  history
+  var reader = Reader.new()
+  for line in lines { reader.add_line(line, floor) }
+  reader.close()
 }
 
 // Reads these lines as the middle of a run in which v1.1 ends at time 90.

@@ -46,9 +46,9 @@ fn summary(seen: History, found: [Finding]) -> Text {
 // `read_log` passes each line of the log to its argument, and is called once or twice.
 pub fn check<E>(floor: Floor, read_log: fn(fn([u8])) fails E, write: fn([u8]) fails E) -> Verdict
     fails E {
-  var seen = History.new()
-  read_log(line => seen.add_line(line, floor))
-  seen.close()
+  var reader = history.Reader.new()
+  read_log(line => reader.add_line(line, floor))
+  seen = reader.close()
   found = findings.find_all(seen, floor)
 
   var excerpts = Excerpts.new(seen.line_count)
