@@ -12,6 +12,76 @@ pub table Problem | text: Str {
   left_too_early  | "left a zone before it entered it"
 }
 
+pub spec fn enters(entry: Entry, vehicle: VehicleId, zone: Zone) -> Bool {
+  entry.source == :vehicle(vehicle) and entry.event == :enter(zone)
+}
+
+spec fn leaves(entry: Entry, vehicle: VehicleId, zone: Zone) -> Bool {
+  entry.source == :vehicle(vehicle) and (entry.event == :exit(zone) or entry.event is :end(_))
+}
+
+// When the process entered the zone, if it hasn't left since.
+spec fn inside_since(log: [Entry], vehicle: VehicleId, zone: Zone) -> Time? {
+  last = log.last() else return none
+  if leaves(last, vehicle, zone) { return none }
+  earlier = inside_since(log[..log.size - 1], vehicle, zone)
+  if earlier is none and enters(last, vehicle, zone) { last.at } else { earlier }
+}
+
+spec fn killed_at(log: [Entry], source: Source) -> Time? {
+  last = log.last() else return none
+  if last.source == source and last.event is :kill { return last.at }
+  killed_at(log[..log.size - 1], source)
+}
+
+// Whether `next` ends a stay that includes `time`. A stay with no exit lasts until the process's
+// kill, or else its end.
+spec fn ends_stay(log: [Entry], next: Entry, vehicle: VehicleId, zone: Zone, time: Int) -> Bool {
+  to = if next.event is :end(_) { killed_at(log, next.source) else next.at } else { next.at }
+  leaves(next, vehicle, zone)
+    and inside_since(log, vehicle, zone) is some(from)
+    and (time == from or from <= time < to)
+}
+
+spec fn has_ended_stay(log: [Entry], vehicle: VehicleId, zone: Zone, time: Int) -> Bool {
+  last = log.last() else return false
+  earlier = log[..log.size - 1]
+  ends_stay(earlier, last, vehicle, zone, time) or has_ended_stay(earlier, vehicle, zone, time)
+}
+
+// The rule: a process is inside a zone from when it enters until it leaves. If the log stops first,
+// only the instant of entering is known.
+pub spec fn is_inside(log: [Entry], vehicle: VehicleId, zone: Zone, time: Int) -> Bool {
+  has_ended_stay(log, vehicle, zone, time)
+    or (inside_since(log, vehicle, zone) is some(from) and from == time)
+}
+
+// A process enters only a zone that it isn't in, and exits only one that it entered by then.
+pub spec fn is_possible_move(log: [Entry], next: Entry) -> Bool {
+  :vehicle(vehicle) = next.source else return true
+  match next.event {
+    :enter(zone) => inside_since(log, vehicle, zone) is none
+    :exit(zone) => inside_since(log, vehicle, zone) is some(from) and from <= next.at
+    else => true
+  }
+}
+
+pub spec fn has_stay(stays: [Stay], vehicle: VehicleId, zone: Zone, time: Int) -> Bool {
+  any stay in stays {
+    stay.vehicle == vehicle and stay.zone == zone and stay.from <= time < stay.to
+  }
+}
+
+pub spec fn are_stays_of(stays: [Stay], log: [Entry]) -> Bool {
+  every vehicle: VehicleId {
+    every zone: Zone {
+      every time: Int {
+        has_stay(stays, vehicle, zone, time) == is_inside(log, vehicle, zone, time)
+      }
+    }
+  }
+}
+
 // A vehicle's entry into a zone that it hasn't left yet.
 data Visit { zone: Zone, entered: Mark }
 
@@ -19,12 +89,40 @@ pub type Whereabouts {
   pub readonly kills: Map<Source, Mark> = Map(),
   visits: Map<VehicleId, List<Visit>> = Map(),
   stays: List<Stay> = [],
+  pub readonly log: ProofOnly<List<Entry>> = proof_only([]),
+}
+  claim every source: Source { @kills.get(source)?.at == killed_at(@log, source) }
+  claim every vehicle: VehicleId { are_visits_of(@visits.get(vehicle) else [], vehicle, @log) }
+  claim every vehicle: VehicleId {
+    every zone: Zone {
+      every time: Int {
+        has_stay(@stays, vehicle, zone, time) == has_ended_stay(@log, vehicle, zone, time)
+      }
+    }
+  }
+
+spec fn are_visits_of(visits: [Visit], vehicle: VehicleId, log: [Entry]) -> Bool {
+  (every visit in visits { inside_since(log, vehicle, visit.zone) == visit.entered.at })
+    and (every zone: Zone {
+      inside_since(log, vehicle, zone) is none or any visit in visits { visit.zone == zone }
+    })
+    and every j, b in visits {
+      every a in visits[..j] { a.zone != b.zone }
+    }
 }
 
-pub fn Whereabouts.new() -> Whereabouts { Whereabouts {} }
+pub fn Whereabouts.new() -> Whereabouts {
+  claim result.log.is_empty()
+
+  Whereabouts {}
+}
 
 // Takes each entry of the log in turn, and returns what's wrong with it, if anything.
 pub fn Whereabouts.add(edit self, entry: Entry, line: Int) -> Problem? {
+  claim @log == old @log + [entry]
+  claim (result is none) == is_possible_move(old @log, entry)
+
+  @log = proof_only(@log + [entry])
   mark = Mark { at: entry.at, line }
   if entry.event is :kill { @kills[entry.source] = mark }
   :vehicle(vehicle) = entry.source else return none
@@ -43,8 +141,7 @@ pub fn Whereabouts.add(edit self, entry: Entry, line: Int) -> Problem? {
     }
     // A killed vehicle's stays end at the kill, though its holds don't.
     :end(_) => if @visits.swap_remove(vehicle) is some(visits) {
-      last = @kills.get(entry.source) else mark
-      for visit in visits { @stays.push(visit.until(last, vehicle)) }
+      add_stays(edit @stays, vehicle, visits, @kills.get(entry.source) else mark)
     }
     else => {}
   }
@@ -64,14 +161,60 @@ fn Visit.until(self, last: Mark, vehicle: VehicleId) -> Stay {
   }
 }
 
+// Ends each visit at `last`, or with none, as soon as it began.
+fn add_stays(edit stays: List<Stay>, vehicle: VehicleId, visits: [Visit], last: Mark?) {
+  claim every who: VehicleId {
+    every zone: Zone {
+      every time: Int {
+        has_stay(stays, who, zone, time)
+          == (has_stay(old stays, who, zone, time)
+            or (who == vehicle and any visit in visits {
+              visit.zone == zone
+                and (time == visit.entered.at or visit.entered.at <= time < (last?.at else 0))
+            }))
+      }
+    }
+  }
+
+  for visit in visits { stays.push(visit.until(last else visit.entered, vehicle)) }
+}
+
 // Call this after the last line.
 pub fn Whereabouts.into_stays(take self) -> List<Stay> {
-  var stays = take @stays
+  claim are_stays_of(result, old @log)
+
+  Whereabouts { visits: unfinished, stays: ended, log, .. } = take self
+  var stays = ended
 
   // Nothing says how long these went on, but the entries can still be checked.
-  for vehicle, visits in @visits {
-    for visit in visits { stays.push(visit.until(visit.entered, vehicle)) }
+  for vehicle, visits in unfinished {
+    invariant every who: VehicleId {
+      every zone: Zone {
+        every time: Int {
+          has_stay(stays, who, zone, time)
+            == (has_ended_stay(log, who, zone, time)
+              or (not _rest.has(who)
+                and inside_since(log, who, zone) is some(from)
+                and from == time))
+        }
+      }
+    }
+
+    add_stays(edit stays, vehicle, visits, none)
   }
 
   stays
+}
+
+// The harm: a vehicle that has entered a zone counts as inside it, until a line says that it left.
+pub proof fn entering_counts(log: [Entry], i: Int, vehicle: VehicleId, zone: Zone, time: Int) {
+  require 0 <= i < log.size, enters(log[i], vehicle, zone), is_possible_move(log[..i], log[i])
+  claim is_inside(log, vehicle, zone, log[i].at)
+  claim every j in i + 1..log.size {
+    if log[j] == Entry { ..log[j], source: :vehicle(vehicle), event: :exit(zone) }
+        and log[i].at <= time < log[j].at
+        and every entry in log[i + 1..j] { not leaves(entry, vehicle, zone) } {
+      is_inside(log, vehicle, zone, time)
+    }
+  }
 }
