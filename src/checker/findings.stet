@@ -1,6 +1,5 @@
 // Runs the checks on a history, and puts what they find into words.
 import records/events { Time }
-import records/floor { Floor }
 import ./conflicts { Conflict }
 import ./history { History }
 import ./holds { Hold }
@@ -11,11 +10,11 @@ pub type Kind = conflict | trespass | doubt
 // `lines` are the lines of the log that show it.
 pub data Finding { kind: Kind, text: Text, lines: List<Int> }
 
-type Describer { history: read History, floor: read Floor }
+type Describer { history: read History }
 
 // Returns the conflicts, then the trespasses and then the doubts.
-pub fn find_all(history: History, floor: Floor) -> List<Finding> {
-  describer = Describer { history, floor }
+pub fn find_all(history: History) -> List<Finding> {
+  describer = Describer { history }
   var held = holds.rebuild(history.grants, history.releases)
   var found = conflicts.find(held).map(conflict => describer.conflict(conflict))
 
@@ -50,7 +49,8 @@ fn Describer.time(self, time: Int) -> Text {
 }
 
 fn Describer.add_hold(self, edit finding: Finding, hold: Hold) {
-  finding.text.add("\n  {hold.holder} held {@floor.name(hold.zone)} from {@time(hold.from)} until ")
+  zone = @history.floor.name(hold.zone)
+  finding.text.add("\n  {hold.holder} held {zone} from {@time(hold.from)} until ")
   finding.lines.push(hold.grant_line)
   match hold.ending {
     :released(line) => {
@@ -88,7 +88,8 @@ fn Describer.conflict(self, conflict: Conflict) -> Finding {
 
 fn Describer.trespass(self, trespass: Trespass, latest: Hold?) -> Finding {
   Trespass { stay, at } = trespass
-  text = "{stay.vehicle} was inside {@floor.name(stay.zone)} without a grant at {@time(at)}"
+  zone = @history.floor.name(stay.zone)
+  text = "{stay.vehicle} was inside {zone} without a grant at {@time(at)}"
   var finding = Finding { kind: :trespass, text, lines: [stay.enter_line, stay.last_line] }
   finding.text.add("\n  It was inside from {@time(stay.from)} to {@time(stay.to)}.")
   if latest is some(hold) { @add_hold(edit finding, hold) }

@@ -4,9 +4,9 @@ import ./history { Reader }
 // The conflicts and trespasses in a log that begins with this line 1.
 fn violations(log: Str) -> List<Finding> {
   floor = floors.parse("dock 0 0 4 4\nramp 3 0 9 4\nyard 4 0 9 9")
-  var reader = Reader.new()
-  for line in "1000000 runner begin 7 x\n{log}".lines() { reader.add_line(line, floor) }
-  find_all(reader.close(), floor).filter(finding => finding.kind != :doubt)
+  var reader = Reader.new(floor)
+  for line in "1000000 runner begin 7 x\n{log}".lines() { reader.add_line(line) }
+  find_all(reader.close()).filter(finding => finding.kind != :doubt)
 }
 
 const killed_in_dock = """

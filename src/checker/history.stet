@@ -2,10 +2,11 @@
 import printf
 import records/events { Entry, Source, Time, VehicleId }
 import records/floor { Floor }
-import ./holds { Grant, Release, Request }
+import ./holds { Grant, Release, Request, is_held, is_released, is_same_ticket }
 import ./roster { Roster }
+import ./rules { holds_zone, is_undamaged, is_whole, log_grants, log_releases }
 import ./trespasses { Stay }
-import ./whereabouts { Mark, Whereabouts }
+import ./whereabouts { Mark, Whereabouts, are_stays_of, has_stay, is_inside }
 
 pub data Run { seed: u64, options: Text, began: Time }
 
@@ -14,6 +15,7 @@ pub data Doubt { reason: Text, line: Int? }
 
 // What a whole log says. Only a Reader can make one.
 pub type History {
+  pub readonly floor: read Floor,
   pub readonly run: Run?,
   pub readonly grants: List<Grant>,
   pub readonly releases: List<Release>,
@@ -22,26 +24,78 @@ pub type History {
   pub readonly controller_starts: List<Mark>,
   pub readonly doubts: List<Doubt>,
   pub readonly line_count: Size,
+  pub readonly log: ProofOnly<List<Entry>>,
 }
+  // No grant, release or stay is lost or made up in reading.
+  claim every request: Request {
+    every time: Int {
+      is_held(request, time, @grants, @releases) == holds_zone(@log, request, time)
+    }
+  }
+  claim are_stays_of(@stays, @log)
+  claim every grant in @grants { @floor.has(grant.request.zone) }
+  claim @doubts.is_empty() == is_whole(@log, @line_count)
 
 // What the lines so far say.
 pub type Reader {
+  pub readonly floor: read Floor,
   run: Run? = none,
   grants: List<Grant> = [],
   releases: List<Release> = [],
   controller_starts: List<Mark> = [],
   doubts: List<Doubt> = [],
-  line_count: Size = 0,
+  pub readonly line_count: Size = 0,
   finish_line: Int? = none,
   roster: Roster = Roster.new(),
   whereabouts: Whereabouts = Whereabouts.new(),
+  // The entries on the lines that could be read.
+  pub readonly log: ProofOnly<List<Entry>> = proof_only([]),
+}
+  claim @roster.log == @log and @whereabouts.log == @log and @log.size <= @line_count
+  claim every grant in @grants { @floor.has(grant.request.zone) }
+  claim every request: Request {
+    every time: Int {
+      has_grant(@grants, request, time) == log_grants(@log, request, time)
+    }
+  }
+  claim every request: Request {
+    every time: Int {
+      is_released(request, time, @releases) == log_releases(@log, request, time)
+    }
+  }
+  claim (@run is none) == every entry in @log { entry.event is not :begin(_, _) }
+  claim (@finish_line is none) == every entry in @log { entry.event != :finish }
+  claim if @finish_line is some(line) {
+    line <= @line_count and (line < @line_count or @log.last()?.event == :finish)
+  }
+  // A missing beginning, or a line after the run's end, only becomes a doubt in `close`.
+  claim (@log.size == @line_count and is_undamaged(@log))
+    == (@doubts.is_empty()
+      and (@run is not none or @line_count == 0)
+      and (@finish_line else @line_count) == @line_count)
+
+spec fn has_grant(grants: [Grant], request: Request, time: Int) -> Bool {
+  any grant in grants {
+    is_same_ticket(grant.request, request) and grant.at <= time < grant.expires
+  }
 }
 
-pub fn Reader.new() -> Reader { Reader {} }
+pub fn Reader.new(floor: Floor) -> Reader {
+  claim result.line_count == 0 and identical(result.floor, floor)
+
+  Reader { floor }
+}
 
 // One process's lines have to come in order, but it doesn't matter how the processes' are mixed.
-pub fn Reader.add_line(edit self, line: [u8], floor: Floor) {
-  if line.utf8() is some(text) and events.parse(text, floor) is some(entry) {
+pub fn Reader.add_line(edit self, line: [u8]) {
+  claim @line_count == old @line_count + 1
+  claim if line.utf8() is some(text) and events.parse(text, @floor) is some(entry) {
+    @log == old @log + [entry]
+  } else {
+    @log == old @log
+  }
+
+  if line.utf8() is some(text) and events.parse(text, @floor) is some(entry) {
     @add(entry)
   } else {
     @line_count += 1
@@ -50,7 +104,11 @@ pub fn Reader.add_line(edit self, line: [u8], floor: Floor) {
 }
 
 fn Reader.add(edit self, entry: Entry) {
+  proved require if entry.event is :grant(_, _, zone, _) { @floor.has(zone) }
+  claim @log == old @log + [entry] and @line_count == old @line_count + 1
+
   Entry { at, source, event } = entry
+  @log = proof_only(@log + [entry])
   @line_count += 1
   line = @line_count
   life_problem = @roster.add(entry)
@@ -95,6 +153,10 @@ fn vehicle_of(source: Source) -> VehicleId {
 
 // Call this after the last line.
 pub fn Reader.close(take self) -> History {
+  claim result.log == old @log and result.line_count == old @line_count
+  claim identical(result.floor, old @floor)
+
+  spec log = @log
   kills = copy @whereabouts.kills
   stays = (take @whereabouts).into_stays()
   var doubts = take @doubts
@@ -110,11 +172,16 @@ pub fn Reader.close(take self) -> History {
     doubts.push(Doubt { reason: "the log goes on after the run's end", line: line + 1 })
   }
 
+  prove if stays.first() is some(stay) { is_inside(log, stay.vehicle, stay.zone, stay.from) } by {
+    prove has_stay(stays, stays[0].vehicle, stays[0].zone, stays[0].from)
+  }
+
   if stays.is_empty() {
     doubts.push(Doubt { reason: "no vehicle entered a zone, so nothing was tried", line: none })
   }
 
   History {
+    floor: @floor,
     run: @run,
     grants: @grants,
     releases: @releases,
@@ -123,5 +190,6 @@ pub fn Reader.close(take self) -> History {
     controller_starts: @controller_starts,
     doubts,
     line_count: @line_count,
+    log: @log,
   }
 }

@@ -1,9 +1,10 @@
 import records/floor as floors
 
+const docks = floors.parse("dock 0 0 4 4\nramp 3 0 9 4")
+
 fn read(lines: [Str]) -> History {
-  floor = floors.parse("dock 0 0 4 4\nramp 3 0 9 4")
-  var reader = Reader.new()
-  for line in lines { reader.add_line(line, floor) }
+  var reader = Reader.new(docks)
+  for line in lines { reader.add_line(line) }
   reader.close()
 }
 

@@ -25,11 +25,11 @@ pub data Hold {
 
 pub fn Hold.request(self) -> Request { Request { holder: @holder, ticket: @ticket, zone: @zone } }
 
-spec fn is_same_ticket(a: Request, b: Request) -> Bool {
+pub spec fn is_same_ticket(a: Request, b: Request) -> Bool {
   a.holder == b.holder and a.ticket == b.ticket and a.zone.number == b.zone.number
 }
 
-spec fn is_released(request: Request, time: Int, releases: [Release]) -> Bool {
+pub spec fn is_released(request: Request, time: Int, releases: [Release]) -> Bool {
   any release in releases {
     is_same_ticket(release.request, request) and release.at <= time
   }

@@ -46,10 +46,10 @@ fn summary(seen: History, found: [Finding]) -> Text {
 // `read_log` passes each line of the log to its argument, and is called once or twice.
 pub fn check<E>(floor: Floor, read_log: fn(fn([u8])) fails E, write: fn([u8]) fails E) -> Verdict
     fails E {
-  var reader = history.Reader.new()
-  read_log(line => reader.add_line(line, floor))
+  var reader = history.Reader.new(floor)
+  read_log(line => reader.add_line(line))
   seen = reader.close()
-  found = findings.find_all(seen, floor)
+  found = findings.find_all(seen)
 
   var excerpts = Excerpts.new(seen.line_count)
   for finding in found { excerpts.want(finding.lines) }

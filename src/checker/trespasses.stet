@@ -11,7 +11,7 @@ pub data Stay {
   to: Int,
   enter_line: Int,
   last_line: Int,
-}
+} where from < to
 
 // `at` is the first time in the stay that no grant covers.
 pub data Trespass { stay: Stay, at: Time }

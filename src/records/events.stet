@@ -97,6 +97,8 @@ fn parse_event(text: Str, source: Source, floor: Floor) -> Event? {
 }
 
 pub fn parse(line: Str, floor: Floor) -> Entry? {
+  claim if result?.event is some(:grant(_, _, zone, _)) { floor.has(zone) }
+
   (time, after_time) = line.cut(' ')
   (name, event) = (try after_time).cut(' ')
   source = try parse_source(name)

@@ -9,6 +9,7 @@ pub data Zone { number: Size, area: Area }
 
 pub type Floor { pub readonly zones: List<Zone>, names: List<Text>, numbers: Map<Text, Size> }
   where zones.size == names.size
+  claim every number, zone in @zones { zone.number == number }
 
 pub type FloorError = no_zones | bad_line(Int) | repeated_name(Int)
 
@@ -40,7 +41,13 @@ pub fn Area.intersects(self, other: Area) -> Bool {
   is_shared
 }
 
-pub fn Floor.find(self, name: Str) -> Zone? { @zones[try @numbers.get(name)] }
+pub spec fn Floor.has(self, zone: Zone) -> Bool { @zones.get(zone.number) == zone }
+
+pub fn Floor.find(self, name: Str) -> Zone? {
+  claim if result is some(zone) { @has(zone) }
+
+  @zones[try @numbers.get(name)]
+}
 
 pub fn Floor.name(self, zone: Zone) -> Str { @names[zone.number] }
 
