@@ -19,7 +19,7 @@ spec fn reports(found: [Conflict], a: Hold, b: Hold) -> Bool {
 }
 
 // No pair of holds is there twice, in either order.
-spec fn has_no_repeats(found: [Conflict]) -> Bool {
+pub spec fn has_no_repeats(found: [Conflict]) -> Bool {
   every j, b in found {
     every a in found[..j] {
       a != b and a != Conflict { first: b.second, second: b.first }

@@ -1,9 +1,10 @@
-// Runs the checks on a history, and puts what they find into words.
+// Puts a history's violations and doubts into words.
 import records/events { Time }
 import ./conflicts { Conflict }
 import ./history { History }
 import ./holds { Hold }
 import ./trespasses { Stay, Trespass }
+import ./violations
 
 pub type Kind = conflict | trespass | doubt
 
@@ -15,13 +16,12 @@ type Describer { history: read History }
 // Returns the conflicts, then the trespasses and then the doubts.
 pub fn find_all(history: History) -> List<Finding> {
   describer = Describer { history }
-  var held = holds.rebuild(history.grants, history.releases)
-  var found = conflicts.find(held).map(conflict => describer.conflict(conflict))
+  var wrong = violations.find(history)
+  var found = wrong.conflicts.map(conflict => describer.conflict(conflict))
 
-  uncovered = trespasses.find(history.stays, held).sorted_by(trespass => trespass.at)
-  held.sort_by(hold => (hold.holder.number, hold.zone.number, hold.from))
-  for trespass in uncovered {
-    found.push(describer.trespass(trespass, latest_hold(trespass.stay, trespass.at, held)))
+  wrong.holds.sort_by(hold => (hold.holder.number, hold.zone.number, hold.from))
+  for trespass in wrong.trespasses {
+    found.push(describer.trespass(trespass, latest_hold(trespass.stay, trespass.at, wrong.holds)))
   }
 
   for doubt in history.doubts {

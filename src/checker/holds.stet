@@ -42,7 +42,7 @@ pub spec fn is_held(request: Request, time: Int, grants: [Grant], releases: [Rel
   }
 }
 
-spec fn has_hold(request: Request, time: Int, holds: [Hold]) -> Bool {
+pub spec fn has_hold(request: Request, time: Int, holds: [Hold]) -> Bool {
   any hold in holds {
     is_same_ticket(hold.request(), request) and hold.from <= time < hold.to
   }

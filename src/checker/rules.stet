@@ -28,6 +28,45 @@ pub spec fn holds_zone(log: [Entry], request: Request, time: Int) -> Bool {
   log_grants(log, request, time) and not log_releases(log, request, time)
 }
 
+// Two vehicles hold zones of the floor that intersect. A vehicle is the same one after a restart.
+pub spec fn is_conflict(log: [Entry], floor: Floor, a: Request, b: Request, time: Int) -> Bool {
+  a.holder.number != b.holder.number
+    and floor.has(a.zone)
+    and floor.has(b.zone)
+    and a.zone.area.intersects(b.zone.area)
+    and holds_zone(log, a, time)
+    and holds_zone(log, b, time)
+}
+
+// Any of the vehicle's processes may hold the zone, by any ticket.
+pub spec fn has_grant_for(log: [Entry], vehicle: VehicleId, zone: Zone, time: Int) -> Bool {
+  any request: Request {
+    request.holder.number == vehicle.number
+      and request.zone.number == zone.number
+      and holds_zone(log, request, time)
+  }
+}
+
+pub spec fn is_trespass(log: [Entry], vehicle: VehicleId, zone: Zone, time: Int) -> Bool {
+  is_inside(log, vehicle, zone, time) and not has_grant_for(log, vehicle, zone, time)
+}
+
+pub spec fn has_conflict(log: [Entry], floor: Floor) -> Bool {
+  any a: Request {
+    any b: Request {
+      any time: Int { is_conflict(log, floor, a, b, time) }
+    }
+  }
+}
+
+pub spec fn has_trespass(log: [Entry]) -> Bool {
+  any vehicle: VehicleId {
+    any zone: Zone {
+      any time: Int { is_trespass(log, vehicle, zone, time) }
+    }
+  }
+}
+
 // Whether the runner could have written `next` after `log`, in a run that had no trouble.
 spec fn can_follow(log: [Entry], next: Entry) -> Bool {
   (next.event is :begin(_, _)) == log.is_empty()
@@ -57,4 +96,63 @@ pub spec fn is_whole(log: [Entry], line_count: Int) -> Bool {
     and log.last()?.event == :finish
     and has_every_end(log)
     and has_a_stay(log)
+}
+
+// The rest are harms, which check the rules above from another side.
+
+// Once a process has gone, no later line can take a zone from it early.
+pub proof fn holds_outlast_their_process(
+  log: [Entry],
+  later: [Entry],
+  request: Request,
+  time: Int,
+) {
+  require has_ended(log, :vehicle(request.holder)), holds_zone(log, request, time)
+  claim holds_zone(log + later, request, time)
+}
+
+pub proof fn a_line_after_its_end_is_damage(log: [Entry], i: Int, j: Int) {
+  require 0 <= i < j < log.size, log[i].event is :end(_), log[i].source != :runner
+  require log[j].source == log[i].source
+  claim not is_undamaged(log)
+}
+
+pub proof fn no_part_of_a_log_is_whole(log: [Entry], cut: Int) {
+  require is_whole(log, log.size), 0 <= cut < log.size
+  claim not is_whole(log[..cut], cut)
+}
+
+// Two vehicles can't be on the same floor at once without a conflict or a trespass.
+pub proof fn a_collision_is_a_violation(
+  log: [Entry],
+  floor: Floor,
+  a: VehicleId,
+  b: VehicleId,
+  a_zone: Zone,
+  b_zone: Zone,
+  time: Int,
+) {
+  require floor.has(a_zone), is_inside(log, a, a_zone, time)
+  require floor.has(b_zone), is_inside(log, b, b_zone, time)
+  require a.number != b.number, a_zone.area.intersects(b_zone.area)
+  claim is_trespass(log, a, a_zone, time)
+    or is_trespass(log, b, b_zone, time)
+    or has_conflict(log, floor)
+
+  prove every first: Request {
+    every second: Request {
+      if (first.holder.number, first.zone.number) == (a.number, a_zone.number)
+          and (second.holder.number, second.zone.number) == (b.number, b_zone.number)
+          and holds_zone(log, first, time)
+          and holds_zone(log, second, time) {
+        is_conflict(
+          log,
+          floor,
+          Request { ..first, zone: a_zone },
+          Request { ..second, zone: b_zone },
+          time,
+        )
+      }
+    }
+  }
 }

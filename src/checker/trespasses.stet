@@ -17,7 +17,7 @@ pub data Stay {
 pub data Trespass { stay: Stay, at: Time }
 
 // The grant has to be for that very zone, but may have gone to an earlier process of the vehicle.
-spec fn is_granted(stay: Stay, time: Int, holds: [Hold]) -> Bool {
+pub spec fn is_granted(stay: Stay, time: Int, holds: [Hold]) -> Bool {
   any hold in holds {
     hold.holder.number == stay.vehicle.number
       and hold.zone.number == stay.zone.number
