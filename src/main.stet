@@ -80,6 +80,10 @@ fn parse_floor(text: Str, path: Path) -> Floor {
 fn read_floor(path: Path) -> Floor { parse_floor(io.read_text(path), path) }
 
 fn check(folder: Path) -> u8 {
+  claim if succeeds {
+    any report.check returned verdict { result == verdict.exit_code }
+  }
+
   floor = read_floor(launch.floor_file(folder))
   var exit_code = failed
   io.with_stdout(write => {

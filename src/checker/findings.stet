@@ -1,10 +1,11 @@
 // Puts a history's violations and doubts into words.
 import records/events { Time }
 import ./conflicts { Conflict }
-import ./history { History }
+import ./history { Doubt, History }
 import ./holds { Hold }
+import ./rules { has_conflict, has_trespass, is_whole }
 import ./trespasses { Stay, Trespass }
-import ./violations
+import ./violations { Violations }
 
 pub type Kind = conflict | trespass | doubt
 
@@ -13,23 +14,59 @@ pub data Finding { kind: Kind, text: Text, lines: List<Int> }
 
 type Describer { history: read History }
 
+spec fn shows_conflict(finding: Finding, conflict: Conflict) -> Bool {
+  finding.kind == :conflict
+    and finding.lines.has(conflict.first.grant_line)
+    and finding.lines.has(conflict.second.grant_line)
+}
+
+spec fn shows_trespass(finding: Finding, trespass: Trespass) -> Bool {
+  finding.kind == :trespass and finding.lines.has(trespass.stay.enter_line)
+}
+
+// Each violation has a finding of its own, and the rest are doubts.
+spec fn shows_each(found: [Finding], wrong: Violations, doubt_count: Int) -> Bool {
+  first_trespass = wrong.conflicts.size
+  first_doubt = first_trespass + wrong.trespasses.size
+  found.size == first_doubt + doubt_count and every i, finding in found {
+    if i < first_trespass {
+      shows_conflict(finding, wrong.conflicts[i])
+    } else if i < first_doubt {
+      shows_trespass(finding, wrong.trespasses[i - first_trespass])
+    } else {
+      finding.kind == :doubt
+    }
+  }
+}
+
 // Returns the conflicts, then the trespasses and then the doubts.
 pub fn find_all(history: History) -> List<Finding> {
+  claim result.any(each => each.kind == :conflict) == has_conflict(history.log, history.floor)
+  claim result.any(each => each.kind == :trespass) == has_trespass(history.log)
+  claim result.any(each => each.kind == :doubt) == not is_whole(history.log, history.line_count)
+  claim shows_each(result, violations.find(history), history.doubts.size)
+
   describer = Describer { history }
   var wrong = violations.find(history)
-  var found = wrong.conflicts.map(conflict => describer.conflict(conflict))
-
   wrong.holds.sort_by(hold => (hold.holder.number, hold.zone.number, hold.from))
-  for trespass in wrong.trespasses {
-    found.push(describer.trespass(trespass, latest_hold(trespass.stay, trespass.at, wrong.holds)))
-  }
 
-  for doubt in history.doubts {
-    lines: List<Int> = if doubt.line is some(line) { [line] } else { [] }
-    found.push(Finding { kind: :doubt, text: doubt.reason, lines })
-  }
+  var found = wrong.conflicts.map(conflict => describer.conflict(conflict))
+  found.append(wrong.trespasses.map(trespass => {
+    describer.trespass(trespass, latest_hold(trespass.stay, trespass.at, wrong.holds))
+  }))
 
+  found.append(history.doubts.map(describe_doubt))
+
+  prove shows_each(found, wrong, history.doubts.size)
+  prove wrong.conflicts.is_empty() or found[0].kind == :conflict
+  prove wrong.trespasses.is_empty() or found[wrong.conflicts.size].kind == :trespass
+  prove history.doubts.is_empty() or found[found.size - 1].kind == :doubt
   found
+}
+
+fn describe_doubt(doubt: Doubt) -> Finding {
+  lines: List<Int> = if doubt.line is some(line) { [line] } else { [] }
+  Finding { kind: :doubt, text: doubt.reason, lines }
 }
 
 // The vehicle's last hold on that zone to begin by `time`, from holds that are sorted that way.
@@ -49,6 +86,9 @@ fn Describer.time(self, time: Int) -> Text {
 }
 
 fn Describer.add_hold(self, edit finding: Finding, hold: Hold) {
+  claim finding.kind == old finding.kind and finding.lines.has(hold.grant_line)
+  claim every line in old finding.lines { finding.lines.has(line) }
+
   zone = @history.floor.name(hold.zone)
   finding.text.add("\n  {hold.holder} held {zone} from {@time(hold.from)} until ")
   finding.lines.push(hold.grant_line)
@@ -69,6 +109,8 @@ fn Describer.add_hold(self, edit finding: Finding, hold: Hold) {
 }
 
 fn Describer.conflict(self, conflict: Conflict) -> Finding {
+  claim shows_conflict(result, conflict)
+
   Conflict { first, second } = conflict
   both = "{first.holder} and {second.holder} held the same floor"
   text = "{both} from {@time(conflict.from())} to {@time(conflict.to())}"
@@ -87,6 +129,8 @@ fn Describer.conflict(self, conflict: Conflict) -> Finding {
 }
 
 fn Describer.trespass(self, trespass: Trespass, latest: Hold?) -> Finding {
+  claim shows_trespass(result, trespass)
+
   Trespass { stay, at } = trespass
   zone = @history.floor.name(stay.zone)
   text = "{stay.vehicle} was inside {zone} without a grant at {@time(at)}"

@@ -5,12 +5,19 @@ import printf
 import records/floor { Floor }
 import ./excerpts { Excerpts }
 import ./findings { Finding }
-import ./history { History }
+import ./history { History, Reader }
+import ./rules { has_conflict, has_trespass, is_whole }
 
 pub table Verdict | exit_code: u8 | text: Str {
   safe            | 0             | "SAFE"
   unsafe          | 1             | "UNSAFE"
   inconclusive    | 3             | "INCONCLUSIVE"
+}
+
+// The verdict that a log deserves, by its entries alone.
+spec fn right_verdict(seen: History) -> Verdict {
+  if has_conflict(seen.log, seen.floor) or has_trespass(seen.log) { return :unsafe }
+  if is_whole(seen.log, seen.line_count) { :safe } else { :inconclusive }
 }
 
 fn verdict_of(found: [Finding]) -> Verdict {
@@ -43,25 +50,43 @@ fn summary(seen: History, found: [Finding]) -> Text {
   text + "{verdict_of(found).text}: {counts.join(", ")}\n"
 }
 
-// `read_log` passes each line of the log to its argument, and is called once or twice.
-pub fn check<E>(floor: Floor, read_log: fn(fn([u8])) fails E, write: fn([u8]) fails E) -> Verdict
+fn write_finding<E>(finding: Finding, seed: Str, excerpts: Excerpts, write: fn([u8]) fails E)
     fails E {
-  var reader = history.Reader.new(floor)
-  read_log(line => reader.add_line(line))
-  seen = reader.close()
-  found = findings.find_all(seen)
+  heading = "{finding.kind.name.upper_ascii()} ({seed}): {finding.text}"
+  write("{heading}\n{excerpts.show(finding.lines)}\n")
+}
 
+fn write_report<E>(
+  seen: History,
+  read_log: fn(fn([u8])) fails E,
+  write: fn([u8]) fails E,
+) -> Verdict fails E {
+  claim if succeeds { result == right_verdict(seen) }
+  claim if succeeds {
+    write_finding.calls.size == findings.find_all(seen).size
+      and every each in findings.find_all(seen) { write_finding(finding: each) returned _ }
+  } except [read_log, write]
+
+  found = findings.find_all(seen)
   var excerpts = Excerpts.new(seen.line_count)
   for finding in found { excerpts.want(finding.lines) }
   if not found.is_empty() { read_log(line => excerpts.add_line(line)) }
 
   seed = if seen.run is some(run) { "seed {run.seed}" } else { "seed unknown" }
-  for finding in found {
-    write(
-      "{finding.kind.name.upper_ascii()} ({seed}): {finding.text}\n{excerpts.show(finding.lines)}\n"
-    )
-  }
+  for finding in found { write_finding(finding, seed, excerpts, write) }
 
   write(summary(seen, found))
   verdict_of(found)
+}
+
+// `read_log` passes each line of the log to its argument, and is called once or twice.
+pub fn check<E>(floor: Floor, read_log: fn(fn([u8])) fails E, write: fn([u8]) fails E) -> Verdict
+    fails E {
+  claim if succeeds {
+    any Reader.close returned seen { result == right_verdict(seen) }
+  }
+
+  var reader = Reader.new(floor)
+  read_log(line => reader.add_line(line))
+  write_report(reader.close(), read_log, write)
 }
