@@ -61,8 +61,35 @@ fn parse_source(word: Str) -> Source? {
   :vehicle(try VehicleId.read(word))
 }
 
+// The word that an event's text begins with.
+spec fn keyword(event: Event) -> Str {
+  match event {
+    :grant(_, _, _, _) => "grant"
+    :release(_, _) => "release"
+    :enter(_) => "enter"
+    :exit(_) => "exit"
+    :note(_) => "note"
+    :begin(_, _) => "begin"
+    :start => "start"
+    :kill => "kill"
+    :end(_) => "end"
+    :trouble(_) => "trouble"
+    :finish => "finish"
+  }
+}
+
 // Reads what a child may say for itself, such as `enter dock`.
 pub fn parse_child_event(text: Str, source: Source, floor: Floor) -> Event? {
+  claim if result is some(event) { text.word_list().first() == keyword(event) }
+
+  // So a child can't pass itself off as the runner, or a vehicle as the controller.
+  claim match result {
+    none | some(:note(_)) => true
+    some(:grant(_, _, _, _)) => source is :controller(_)
+    some(:release(_, _) | :enter(_) | :exit(_)) => source is :vehicle(_)
+    else => false
+  }
+
   if text.strip_prefix("note ") is some(note) { return :note(note) }
 
   match (source, text.words().list()) {
@@ -81,6 +108,8 @@ pub fn parse_child_event(text: Str, source: Source, floor: Floor) -> Event? {
 }
 
 fn parse_event(text: Str, source: Source, floor: Floor) -> Event? {
+  claim if result is some(event) { text.word_list().first() == keyword(event) }
+
   (word, rest) = text.cut(' ')
   match (source, word, rest) {
     (:runner, "begin", some(details)) => {
@@ -98,6 +127,11 @@ fn parse_event(text: Str, source: Source, floor: Floor) -> Event? {
 
 pub fn parse(line: Str, floor: Floor) -> Entry? {
   claim if result?.event is some(:grant(_, _, zone, _)) { floor.has(zone) }
+
+  // A line is never taken for another kind, so a grant is either read as one or refused.
+  claim if result is some(entry) {
+    line.cut(' ').1?.cut(' ').1 is some(text) and text.word_list().first() == keyword(entry.event)
+  }
 
   (time, after_time) = line.cut(' ')
   (name, event) = (try after_time).cut(' ')

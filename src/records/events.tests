@@ -54,3 +54,24 @@ test "a note is one line, whatever it holds" (text: Text) {
   [only] = line.lines() else panic("it's several lines")
   expect parse(only, docks())?.event is some(:note(_))
 }
+
+test "whatever the numbers are, an entry reads back as itself" (
+  at: Time,
+  expires: Time,
+  ticket: Size,
+  number: Size,
+  life: Size,
+) {
+  id = VehicleId { number, life }
+  zone = docks().zones[each(0, 1)]
+  entries = [
+    Entry { at, source: :controller(number), event: :grant(id, ticket, zone, expires) },
+    Entry { at, source: :vehicle(id), event: :release(ticket, zone) },
+    Entry { at, source: :vehicle(id), event: :enter(zone) },
+    Entry { at, source: :vehicle(id), event: :exit(zone) },
+    Entry { at, source: :vehicle(id), event: :kill },
+  ]
+  for entry in entries {
+    expect parse(entry.line(docks()).trim_end(), docks()) == entry
+  }
+}
