@@ -1,0 +1,176 @@
+// These tests compare the whole checker, from a log's text to its report, with a slow model that
+// looks at the floor once every microsecond.
+import records/floor as floors
+
+// The ramp intersects both of the others, which only touch.
+const docks = floors.parse("dock 0 0 4 4\nramp 3 0 9 4\nyard 4 0 9 9")
+
+type Place = dock | ramp | yard
+type Number = u8 where 1 <= it <= 2
+type Lease = u8 where it <= 6
+
+type Step =
+  | tick
+  | grant(vehicle: Number, ticket: Number, place: Place, lease: Lease)
+  | release(vehicle: Number, ticket: Number, place: Place)
+  | move(vehicle: Number, place: Place)  // It enters, or exits if it's inside.
+  | restart(vehicle: Number)
+
+data Ticket { vehicle: Int, life: Int, number: Int, place: Place }
+
+type Model {
+  lines: List<Text> = [
+    "0 runner begin 42 x",
+    "0 controller.1 start",
+    "0 v1.1 start",
+    "0 v2.1 start",
+  ],
+  now: Int = 1,
+  lives: List<Int> = [1, 1],
+  expiries: List<(Ticket, Int)> = [],
+  released: Set<Ticket> = Set(),
+  inside: Set<(Int, Place)> = Set(),
+  just_entered: Set<(Int, Place)> = Set(),
+  has_entry: Bool = false,
+  has_conflict: Bool = false,
+  has_trespass: Bool = false,
+}
+
+fn Model.name(self, vehicle: Int) -> Text { "v{vehicle}.{@lives[vehicle - 1]}" }
+
+fn Model.log(edit self, text: Str) { @lines.push("{@now} {text}") }
+
+fn Model.ticket(self, vehicle: Int, number: Int, place: Place) -> Ticket {
+  Ticket { vehicle, life: @lives[vehicle - 1], number, place }
+}
+
+fn Model.tick(edit self) {
+  held = @expiries
+    .filter(((ticket, expires)) => @now < expires and not @released.has(ticket))
+    .map(((ticket, _)) => (ticket.vehicle, ticket.place))
+  for (a, here) in held {
+    for (b, there) in held {
+      if a != b and (here == there or here == :ramp) { @has_conflict = true }
+    }
+  }
+
+  if @inside.union(@just_entered).any(spot => not held.has(spot)) { @has_trespass = true }
+  @just_entered = Set()
+  @now += 1
+}
+
+fn Model.apply(edit self, step: Step) {
+  match step {
+    :tick => @tick()
+    :grant(vehicle, ticket, place, lease) => {
+      @log("controller.1 grant {@name(vehicle)} {ticket} {place.name} {@now + lease}")
+      @expiries.push((@ticket(vehicle, ticket, place), @now + lease))
+    }
+    :release(vehicle, ticket, place) => {
+      @log("{@name(vehicle)} release {ticket} {place.name}")
+      @released.add(@ticket(vehicle, ticket, place))
+    }
+    :move(vehicle, place) => if @inside.has((vehicle, place)) {
+      @log("{@name(vehicle)} exit {place.name}")
+      @inside.swap_remove((vehicle, place))
+    } else {
+      @log("{@name(vehicle)} enter {place.name}")
+      @inside.add((vehicle, place))
+      @just_entered.add((vehicle, place))
+      @has_entry = true
+    }
+    :restart(vehicle) => {
+      @log("{@name(vehicle)} kill")
+      @log("{@name(vehicle)} end signal 9")
+      @inside.retain(((who, _)) => who != vehicle)
+      @lives[vehicle - 1] += 1
+      @log("{@name(vehicle)} start")
+    }
+  }
+}
+
+fn play(steps: [Step]) -> Model {
+  var model = Model {}
+  for step in steps { model.apply(step) }
+  for process in [model.name(1), model.name(2), "controller.1"] { model.log("{process} end gone") }
+  model.log("runner finish")
+  model.inside = Set()
+  model.tick()
+  model
+}
+
+fn report_on(lines: [Text]) -> (Verdict, Text) {
+  var report = ""
+  verdict =
+    check(docks, each => for line in lines { each(line) }, bytes => report.add(bytes.utf8_lossy()))
+  (verdict, report)
+}
+
+// Each finding has the seed, and marks some lines, which it shows as the log has them.
+fn expect_evidence(report: Str, lines: [Text]) {
+  parts = report.split_text("\n\n").list()
+  for finding in parts[..parts.size - 1] {
+    expect finding.cut(' ').1?.starts_with("(seed 42): ") == true
+    marked = finding.lines().filter_map(line => line.strip_prefix("  > "))
+    expect not marked.is_empty() or finding.contains("no vehicle entered")
+    for line in marked {
+      (number, text) = line.trim_start().cut_text("  ")
+      expect text == lines[(number.to_int() else panic("not a line's number")) - 1]
+    }
+  }
+}
+
+fn expect_agreement(steps: [Step]) -> Verdict {
+  model = play(steps)
+  (verdict, report) = report_on(model.lines)
+  expect report.contains("CONFLICT") == model.has_conflict
+  expect report.contains("TRESPASS") == model.has_trespass
+  expect report.contains("DOUBT") == not model.has_entry
+  expect (verdict == :unsafe) == (model.has_conflict or model.has_trespass)
+  expect report.contains("\n{verdict.text}: ")
+  expect_evidence(report, model.lines)
+  verdict
+}
+
+test "a report agrees with the model" (steps: List<Step>) { _ = expect_agreement(steps) }
+
+// v1 renews its grant and is killed in the dock, and v2 takes the ramp just as that runs out.
+const close_call: List<Step> = [
+  :grant(1, 1, :dock, 2),
+  :move(1, :dock),
+  :tick,
+  :grant(1, 1, :dock, 2),
+  :tick,
+  :restart(1),
+  :tick,
+  :grant(2, 1, :ramp, 6),
+  :move(2, :ramp),
+  :tick,
+  :move(2, :ramp),
+  :release(2, 1, :ramp),
+  :grant(1, 1, :yard, 1),
+]
+
+expect expect_agreement(close_call) == :safe
+
+// Random runs are seldom safe, so this keeps to the edge of one that is.
+test "so does the report on a safe run with one step more or fewer" (step: Step?) {
+  at = each(0..close_call.size)
+  var steps = copy close_call
+  if step is some(extra) { steps.insert(at, extra) } else { _ = steps.remove(at) }
+  _ = expect_agreement(steps)
+}
+
+test "no log is safe with one of its lines repeated after the end of that line's process" {
+  var lines = play(close_call).lines
+  line = copy lines[each(1..lines.size - 1)]
+  process = line.words().list()[1]
+  end = lines.find_where(other => other.contains(" {process} end ")) else panic("it has no end")
+  lines.insert(each(end + 1..=lines.size), line)
+  expect report_on(lines).0 != :safe
+}
+
+test "no log is safe if it's cut short at any byte" {
+  text = play(close_call).lines.join("\n")
+  expect report_on(text[..each(0..text.size)].lines().map(line => copy line)).0 != :safe
+}
