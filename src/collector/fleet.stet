@@ -86,6 +86,10 @@ pub fn Fleet.stop(edit self, target: Target) {
 pub fn Fleet.wait(edit self) { @children.wait() }
 
 pub fn Fleet.collect(edit self, edit log: Logbook) {
+  claim every target: Target {
+    if @has(target) { (old self).has(target) }
+  }
+
   now = Clock.monotonic_micros()
   while @children.next() is some(event) {
     match take event {

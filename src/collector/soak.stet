@@ -21,6 +21,8 @@ pub fn run(
   log_path: Path,
   command_for: fn(Source) -> Command,
 ) {
+  claim after Fleet.start returned _ { Soak.finish called } except [command_for]
+
   steps = schedule.steps(plan)
   sockets.receive_signals([:int, :term, :hup], signals => {
     var soak = Soak {
@@ -44,9 +46,16 @@ pub fn run(
     // The controller goes last, so that the vehicles can release their zones.
     soak.stop(soak.fleet.targets().filter(target => target != :controller))
     soak.stop(soak.fleet.targets())
-    soak.log.add(:runner, :finish)
-    soak.log.close()
+    soak.finish()
   })
+}
+
+// The log only gets its last line once every child has been seen to end.
+fn Soak.finish(edit self) {
+  proved require every target: Target { not @fleet.has(target) }
+
+  @log.add(:runner, :finish)
+  @log.close()
 }
 
 // Waits until the children have done something, or for `limit`, and logs it.
@@ -74,6 +83,10 @@ fn Soak.wait_for_turn(edit self, step: Step) -> Bool {
 }
 
 fn Soak.stop(edit self, targets: [Target]) {
+  claim every target: Target {
+    if @fleet.has(target) { (old @fleet).has(target) and not targets.has(target) }
+  }
+
   for target in targets { @fleet.stop(target) }
   while targets.any(target => @fleet.has(target)) { @collect(forever) }
 }
