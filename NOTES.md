@@ -1,5 +1,10 @@
 # Notes
 
+## Open question
+Should the log's lines be numbered or have checksums? Rule 7 only covers damage that the runner couldn't
+have written. A log that has lost a whole grant line, or had a digit changed, can still be called
+safe. Catching that would change the log's format, so it's left to the owner.
+
 ## Rules that must always hold
 1. A conflict is reported exactly when two vehicles' holds overlap in time on zones that intersect,
    and once for each such pair of holds.

@@ -25,7 +25,7 @@ million grant lines, from a controller that renews four times a second, it takes
 | 0 | SAFE | The run finished, and there was no violation |
 | 1 | UNSAFE | There was a violation |
 | 2 | none | An option or a file couldn't be used |
-| 3 | INCONCLUSIVE | There was no violation, but there's a **doubt**: the run was stopped early, a child ended by itself, a line can't be read, or no vehicle entered a zone |
+| 3 | INCONCLUSIVE | There was no violation, but there's a **doubt**: the run was stopped early, a child ended by itself, the log is damaged or cut short, or no vehicle entered a zone |
 
 ## Your own floor, controller and vehicles
 `--floor FILE` has a line for each zone: its name, and its left, top, right and bottom edges as whole
@@ -66,7 +66,15 @@ socket: `request VEHICLE TICKET ZONE`, which gets `granted EXPIRES` or `refused`
 `release VEHICLE TICKET ZONE`, which gets no reply.
 
 ## What's proved
-For any grants, releases and stays in a zone:
+**The verdict,** for any log. src/checker/rules.stet says what a log's entries mean.
+- It's UNSAFE exactly when the entries show a conflict or a trespass. Otherwise it's SAFE exactly when
+  the log is whole, and INCONCLUSIVE if it isn't.
+- A log is **whole** if every line can be read, it runs from one `begin` to one `finish`, and it has
+  no `trouble`. Each process's lines lie between its one `start` and its `end`, both in order and in
+  time. Some vehicle entered a zone, and none entered one that it was in or left one that it wasn't.
+- A line is never read as another kind of event, so a grant line is either a grant or a doubt. No
+  grant, release or stay is then lost or made up, except that a release after its process's `end`
+  line frees nothing.
 - A process holds a ticket's zone at an instant exactly when some grant of that ticket has begun and
   hasn't expired, and that same process hasn't yet released the ticket. So a killed vehicle, which
   releases nothing more, holds its zones until their last renewals expire.
@@ -74,16 +82,38 @@ For any grants, releases and stays in a zone:
 - The conflicts that are found are exactly the pairs of holds, by different vehicles, that overlap in
   time on zones that share a point of the floor. Each pair is found once.
 - A stay is found to be a trespass exactly if, at some instant of it, the vehicle didn't hold the zone.
-- The outages that a seed draws never kill something that's already down.
+- Two vehicles are never inside zones that intersect, at the same time, without a violation.
+- Each violation gets a finding of its own, and each finding is passed on to be printed.
+
+The proof begins at the lines that the checker is given, and takes their times, names and numbers as
+the parser reads them. It ends at the verdict and the findings, and not at their words. It can't see
+damage that leaves a whole log, such as a grant line that was deleted or a digit that was changed.
+
+**The schedule,** for any seed and options.
+- Its steps are in order of time. They're a start of each process, a kill for each outage that the
+  seed draws, and a restart for each one that ends within the run.
+- Each process's starts and kills alternate, beginning with a start, and no two are at the same time.
+- An outage lasts no longer than `--max-downtime`.
 
 The compiler also keeps the scheduler and the checker away from clocks, files and the system's random
 numbers, so a schedule depends only on its seed and options.
 
+**The end of a run.** Unless the runner itself crashes or is killed, it doesn't finish while it's
+still waiting to hear that a child has ended. That the child has really gone is only tested.
+
 ## What's only tested
-Reading the log into grants, releases and stays, and passing what's found to the report. The report's
-words and excerpts, including which of a hold's lines are marked. Turning outages into steps, and
-carrying them out. Stopping every child and reading its last output, which is tested with real
-processes too. The built-in controller and vehicles.
+- Reading the floor, splitting the log into lines, and reading a line's times, names and numbers.
+- The report's words, counts and excerpts, including the seed and which lines are marked, and the
+  command's exit code. The whole checker is also compared with a slow model, on generated logs.
+- That a seed's schedule stays the same from one version to the next, how often it kills, and carrying
+  out its steps.
+- Turning the children's output into the log, stopping every child, and reading its last output. These
+  are tested with real processes too.
+- The built-in controller and vehicles. The controller is also soaked with vehicles that renew their
+  grants, in simulation and as real processes. The real ones need python3.
+
+Checked at run time: a zone has some area, a stay has some length, and a child isn't started while its
+last process is still there. A slip in the code would stop the program at one of these.
 
 ## The layers
 | Folder | What it does |
@@ -91,5 +121,5 @@ processes too. The built-in controller and vehicles.
 | src/records | The floor, and the log's format |
 | src/chaos | The kill schedule |
 | src/collector | Starts, kills and stops the children, and writes the log |
-| src/checker | Rebuilds the holds, finds violations and writes the report |
+| src/checker | Reads the log, rebuilds the holds, finds violations and writes the report |
 | src/simulator | The built-in controller and vehicle |
