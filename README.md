@@ -71,7 +71,8 @@ socket: `request VEHICLE TICKET ZONE`, which gets `granted EXPIRES` or `refused`
   the log is whole, and INCONCLUSIVE if it isn't.
 - A log is **whole** if every line can be read, it runs from one `begin` to one `finish`, and it has
   no `trouble`. Each process's lines lie between its one `start` and its `end`, both in order and in
-  time. Some vehicle entered a zone, and none entered one that it was in or left one that it wasn't.
+  time. Some vehicle entered a zone. None entered one that it was already in, or left one that it
+  hadn't entered by then.
 - A line is never read as another kind of event, so a grant line is either a grant or a doubt. No
   grant, release or stay is then lost or made up, except that a release after its process's `end`
   line frees nothing.
@@ -98,8 +99,8 @@ damage that leaves a whole log, such as a grant line that was deleted or a digit
 The compiler also keeps the scheduler and the checker away from clocks, files and the system's random
 numbers, so a schedule depends only on its seed and options.
 
-**The end of a run.** Unless the runner itself crashes or is killed, it doesn't finish while it's
-still waiting to hear that a child has ended. That the child has really gone is only tested.
+**The end of a run.** Unless the runner itself crashes or is killed, it doesn't finish while a child
+is still on its list of processes. That the list is right, and the child has gone, is only tested.
 
 ## What's only tested
 - Reading the floor, splitting the log into lines, and reading a line's times, names and numbers.
