@@ -75,3 +75,35 @@ test $status = 3
 grep -q '^INCONCLUSIVE: 0 conflicts, 0 trespasses, 1 doubt$' report
 grep -q 'no vehicle entered a zone' report
 none_running
+
+# A scheduled kill gives no warning, even to a program that `timeout` has put in a group of its own.
+cat > polite <<'END'
+#!/bin/sh
+trap 'echo warned >&2; exit 0' TERM
+sleep 120 &
+echo $$ $! >> pids
+echo ready >&2
+wait
+END
+cat > wrapped <<'END'
+#!/bin/sh
+timeout 120 ./polite
+exit $?
+END
+chmod +x polite wrapped
+
+# killed_who_wrote NOTE: how many of the killed processes wrote that note.
+killed_who_wrote() {
+  awk -v note="$1" '$3 == "kill" { killed[$2] } $3 == "note" && $4 == note { wrote[$2] }
+    END { for (process in killed) count += process in wrote; print count + 0 }' sudden/run.log
+}
+
+: > pids
+status=0
+"$PROGRAM" run --out sudden --seed 1 --duration 4s --kill-every 100ms --max-downtime 50ms \
+  --vehicles 8 --controller-share 0 --vehicle ./wrapped > report || status=$?
+test $status = 3
+grep -q '^INCONCLUSIVE: 0 conflicts, 0 trespasses, 1 doubt$' report
+test "$(killed_who_wrote ready)" -gt 0
+test "$(killed_who_wrote warned)" = 0
+none_running
