@@ -62,6 +62,9 @@ pub fn Fleet.start(
 
 // Sends SIGKILL, so the process gets no chance to release anything.
 pub fn Fleet.kill(edit self, target: Target, edit log: Logbook) {
+  // Any other signal could reach a program that has left the child's group, and warn it.
+  claim before Exec.signal(_, kind, _) { kind == :kill }
+
   // If it has already ended by itself, `collect` reports that.
   child = @children.child(target) else return
   edit process = @processes[target]
