@@ -99,6 +99,9 @@ damage that leaves a whole log, such as a grant line that was deleted or a digit
 The compiler also keeps the scheduler and the checker away from clocks, files and the system's random
 numbers, so a schedule depends only on its seed and options.
 
+**A scheduled kill** sends no signal but SIGKILL as it's made. That it reaches whatever the child
+started, with no warning, is only tested.
+
 **The end of a run.** Unless the runner itself crashes or is killed, it doesn't finish while a child
 is still on its list of processes. That the list is right, and the child has gone, is only tested.
 

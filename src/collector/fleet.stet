@@ -7,7 +7,7 @@ import records/events { Source, VehicleId }
 import ./logbook { Logbook }
 import ./output { Output }
 
-// How long a child has between SIGTERM and SIGKILL, at the end of a run.
+// How long a child has to go, after a scheduled kill or the SIGTERM at the end of a run.
 const grace = 5s
 
 // What the runner has done to a process.
@@ -74,7 +74,7 @@ pub fn Fleet.kill(edit self, target: Target, edit log: Logbook) {
     log.add(process.output.source, :trouble("couldn't be killed: {e}"))
   }
 
-  @children.stop(target)  // This limits the wait for it to go.
+  @children.set_time_limit(target, grace)  // This limits the wait for it to go.
 }
 
 // Asks the process to end, unless it's ending already.
