@@ -5,7 +5,7 @@ import ./main
 fn check(log: Str) -> CommandResult {
   var result = CommandResult {}
   scenarios.run(main.main, autostart: false, () => {
-    write_file("night/floor.txt", "dock 0 0 4 4\nramp 3 0 9 4\n")
+    write_file("night/floor.txt", "dock 0 0 4 4\nramp 3 0 9 4\ndock2 20 0 24 4\n")
     write_file("night/run.log", log)
     result = run_command("check night")
   })
@@ -84,4 +84,16 @@ test "that release is a doubt too if only its time is after the end" with scenar
 test "a release between the kill and the end counts" with scenarios {
   time = each(150, 155, 160)
   expect check(killed_in_dock("{time} v1.1 release 1 dock\n160 v1.1 end signal 9")).exit_code == 0
+}
+
+test "a last line that's cut short isn't taken for an entry into another zone" with scenarios {
+  log = """
+    0 runner begin 42 --vehicles 1
+    1 controller.1 start
+    2 v1.1 start
+    100 controller.1 grant v1.1 1 dock2 600
+    110 v1.1 enter dock
+    """
+  result = check(log)
+  expect result.exit_code == 3 and not result.stdout.contains("TRESPASS")
 }
