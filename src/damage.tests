@@ -97,3 +97,38 @@ test "a last line that's cut short isn't taken for an entry into another zone" w
   result = check(log)
   expect result.exit_code == 3 and not result.stdout.contains("TRESPASS")
 }
+
+// What a report says was checked, and how many violations it found.
+fn totals(result: CommandResult) -> List<Text> {
+  [.., verdict] = result.stdout.lines() else panic("there's no report")
+  checked = result.stdout.lines().first_where(line => line.starts_with("Checked "))
+  [checked else panic("there's no summary"), verdict.cut_last(',').0]
+}
+
+// A grant, an entry, an exit and a release here each read as another if their last byte is lost.
+const easily_misread = """
+  0 runner begin 42 --vehicles 1
+  1 controller.1 start
+  2 v1.1 start
+  100 controller.1 grant v1.1 1 dock2 600
+  110 v1.1 enter dock2
+  120 controller.1 grant v1.1 1 dock 600
+  130 v1.1 enter dock
+  140 v1.1 exit dock2
+  150 v1.1 release 1 dock2
+  160 v1.1 exit dock
+  170 v1.1 end exit code 0
+  180 controller.1 end signal 15
+  190 runner finish
+  """
+
+test "a log that's cut at any byte says no more than its whole lines do" with scenarios {
+  log = easily_misread[..each(0..easily_misread.size)]
+  whole_lines = log[..(log.find_last('\n') else -1) + 1]
+  result = check(log)
+  expect result.exit_code == 3 and totals(result) == totals(check(whole_lines))
+}
+
+test "the runner's last line needs no ending" with scenarios {
+  expect check(easily_misread).exit_code == 0
+}
