@@ -76,6 +76,8 @@ socket: `request VEHICLE TICKET ZONE`, which gets `granted EXPIRES` or `refused`
 - A line is never read as another kind of event, so a grant line is either a grant or a doubt. No
   grant, release or stay is then lost or made up, except that a release after its process's `end`
   line frees nothing.
+- A last line that has no line ending may have been cut, so it's a doubt and not an event, unless
+  it's `finish`.
 - A process holds a ticket's zone at an instant exactly when some grant of that ticket has begun and
   hasn't expired, and that same process hasn't yet released the ticket. So a killed vehicle, which
   releases nothing more, holds its zones until their last renewals expire.
@@ -106,7 +108,7 @@ started, with no warning, is only tested.
 is still on its list of processes. That the list is right, and the child has gone, is only tested.
 
 ## What's only tested
-- Reading the floor, splitting the log into lines, and reading a line's times, names and numbers.
+- Reading the floor, finding where the log's lines end, and reading a line's times, names and numbers.
 - The report's words, counts and excerpts, including the seed and which lines are marked, and the
   command's exit code. The whole checker is also compared with a slow model, on generated logs.
 - That a seed's schedule stays the same from one version to the next, how often it kills, and carrying

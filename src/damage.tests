@@ -132,3 +132,8 @@ test "a log that's cut at any byte says no more than its whole lines do" with sc
 test "the runner's last line needs no ending" with scenarios {
   expect check(easily_misread).exit_code == 0
 }
+
+test "an editor's line endings and byte-order mark aren't damage" with scenarios {
+  edited = "\u{feff}" + easily_misread.replace("\n", "\r\n")
+  expect check(edited) == check(easily_misread)
+}

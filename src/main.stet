@@ -3,6 +3,8 @@ import error
 import io
 import shlex
 import sockets
+import streams { LineReader, LineTooLong }
+import system
 import chaos/schedule { Percent, Plan, Span, VehicleCount }
 import checker/report
 import collector/soak
@@ -79,6 +81,21 @@ fn parse_floor(text: Str, path: Path) -> Floor {
 
 fn read_floor(path: Path) -> Floor { parse_floor(io.read_text(path), path) }
 
+// This is `io.Reader.each_line`, except that it says whether each line had a line ending.
+fn read_log(path: Path, each: fn([u8], Bool)) fails io.Error {
+  byte_order_mark = "\u{feff}"
+  var file = io.reader(path), lines = LineReader.new(system.no_limit)
+  if file.fill(byte_order_mark.size) > 0 and file.buffered().starts_with(byte_order_mark) {
+    file.skip(byte_order_mark.size)
+  }
+
+  loop {
+    has_line = lines.next(() => file.next()) catch LineTooLong(_) { panic("lines have no limit") }
+    if not has_line { return }
+    each(lines.line(), lines.line_with_ending().ends_with("\n"))
+  }
+}
+
 fn check(folder: Path) -> u8 {
   claim if succeeds {
     any report.check returned verdict { result == verdict.exit_code }
@@ -87,7 +104,7 @@ fn check(folder: Path) -> u8 {
   floor = read_floor(launch.floor_file(folder))
   var exit_code = failed
   io.with_stdout(write => {
-    verdict = report.check(floor, each => io.reader(launch.log_file(folder)).each_line(each), write)
+    verdict = report.check(floor, each => read_log(launch.log_file(folder), each), write)
     exit_code = verdict.exit_code
   })
 

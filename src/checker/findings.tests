@@ -5,7 +5,7 @@ import ./history { Reader }
 fn violations(log: Str) -> List<Finding> {
   floor = floors.parse("dock 0 0 4 4\nramp 3 0 9 4\nyard 4 0 9 9")
   var reader = Reader.new(floor)
-  for line in "1000000 runner begin 7 x\n{log}".lines() { reader.add_line(line) }
+  for line in "1000000 runner begin 7 x\n{log}".lines() { reader.add_line(line, has_ending: true) }
   find_all(reader.close()).filter(finding => finding.kind != :doubt)
 }
 

@@ -87,20 +87,26 @@ pub fn Reader.new(floor: Floor) -> Reader {
 }
 
 // One process's lines have to come in order, but it doesn't matter how the processes' are mixed.
-pub fn Reader.add_line(edit self, line: [u8]) {
+// Without its line ending, "enter A1" may be the start of "enter A1-east". Only `finish` can't be
+// the start of something else.
+pub fn Reader.add_line(edit self, line: [u8], has_ending: Bool) {
   claim @line_count == old @line_count + 1
-  claim if line.utf8() is some(text) and events.parse(text, @floor) is some(entry) {
+  claim if line.utf8() is some(text)
+      and events.parse(text, @floor) is some(entry)
+      and (has_ending or entry.event == :finish) {
     @log == old @log + [entry]
   } else {
     @log == old @log
   }
 
+  var reason = "a line can't be read"
   if line.utf8() is some(text) and events.parse(text, @floor) is some(entry) {
-    @add(entry)
-  } else {
-    @line_count += 1
-    @doubts.push(Doubt { reason: "a line can't be read", line: @line_count })
+    if has_ending or entry.event == :finish { return @add(entry) }
+    reason = "the last line may have been cut short"
   }
+
+  @line_count += 1
+  @doubts.push(Doubt { reason, line: @line_count })
 }
 
 fn Reader.add(edit self, entry: Entry) {

@@ -4,7 +4,7 @@ const docks = floors.parse("dock 0 0 4 4\nramp 3 0 9 4")
 
 fn read(lines: [Str]) -> History {
   var reader = Reader.new(docks)
-  for line in lines { reader.add_line(line) }
+  for line in lines { reader.add_line(line, has_ending: true) }
   reader.close()
 }
 

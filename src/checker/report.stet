@@ -58,7 +58,7 @@ fn write_finding<E>(finding: Finding, seed: Str, excerpts: Excerpts, write: fn([
 
 fn write_report<E>(
   seen: History,
-  read_log: fn(fn([u8])) fails E,
+  read_log: fn(fn([u8], Bool)) fails E,
   write: fn([u8]) fails E,
 ) -> Verdict fails E {
   claim if succeeds { result == right_verdict(seen) }
@@ -70,7 +70,7 @@ fn write_report<E>(
   found = findings.find_all(seen)
   var excerpts = Excerpts.new(seen.line_count)
   for finding in found { excerpts.want(finding.lines) }
-  if not found.is_empty() { read_log(line => excerpts.add_line(line)) }
+  if not found.is_empty() { read_log((line, _) => excerpts.add_line(line)) }
 
   seed = if seen.run is some(run) { "seed {run.seed}" } else { "seed unknown" }
   for finding in found { write_finding(finding, seed, excerpts, write) }
@@ -79,14 +79,18 @@ fn write_report<E>(
   verdict_of(found)
 }
 
-// `read_log` passes each line of the log to its argument, and is called once or twice.
-pub fn check<E>(floor: Floor, read_log: fn(fn([u8])) fails E, write: fn([u8]) fails E) -> Verdict
-    fails E {
+// `read_log` passes each line of the log to its argument, and says whether it had a line ending.
+// It's called once or twice.
+pub fn check<E>(
+  floor: Floor,
+  read_log: fn(fn([u8], Bool)) fails E,
+  write: fn([u8]) fails E,
+) -> Verdict fails E {
   claim if succeeds {
     any Reader.close returned seen { result == right_verdict(seen) }
   }
 
   var reader = Reader.new(floor)
-  read_log(line => reader.add_line(line))
+  read_log((line, has_ending) => reader.add_line(line, has_ending))
   write_report(reader.close(), read_log, write)
 }

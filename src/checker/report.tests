@@ -101,8 +101,11 @@ fn play(steps: [Step]) -> Model {
 
 fn report_on(lines: [Text]) -> (Verdict, Text) {
   var report = ""
-  verdict =
-    check(docks, each => for line in lines { each(line) }, bytes => report.add(bytes.utf8_lossy()))
+  verdict = check(
+    docks,
+    each => for line in lines { each(line, true) },
+    bytes => report.add(bytes.utf8_lossy()),
+  )
   (verdict, report)
 }
 
