@@ -1,9 +1,23 @@
 # Notes
 
-## Open question
-Should the log's lines be numbered or have checksums? Rule 7 only covers damage that the runner couldn't
-have written. A log that has lost a whole grant line, or had a digit changed, can still be called
-safe. Catching that would change the log's format, so it's left to the owner.
+## Open questions
+1. **Should a run that tried no recovery be SAFE?** Today one entry into a zone is enough. So a
+   controller that hangs after its first restart, and never grants again, is SAFE, and so is a run
+   with no kills. Either could be a doubt, but the owner would have to say how much is enough.
+2. **Should a violation at the very end of a cut log count?** Today it does. But a vehicle's entry
+   can be logged a line ahead of its grant, so about 1 in 1,000 cuts of a sound run's log is UNSAFE,
+   with a doubt beside it. Calling those INCONCLUSIVE would also play down some real violations.
+3. **Should the log's lines be numbered or have checksums?** Rule 7 only covers damage that the runner
+   couldn't have written. A log that has lost a whole grant line, or had a digit changed, can still be
+   called safe. Catching that would change the log's format.
+4. **Should a grant that's far longer than `--lease` end the run?** Today any expiry is believed. If a
+   controller logs it in the wrong unit, killed vehicles hold their zones for good, and conflicts grow
+   with the square of the run's length. Half an hour gives 700,000 and takes 630 MB to check, so eight
+   hours would run out of memory with no report.
+5. **Should a crash while stopping be a doubt?** Today a child may end in any way once it has been sent
+   the run's last SIGTERM, even by a segmentation fault.
+6. **Can a restarted vehicle still be inside a zone?** Today it can't. If it logs an exit from the zone
+   that it was killed in, without entering again, that's a doubt.
 
 ## Rules that must always hold
 1. A conflict is reported exactly when two vehicles' holds overlap in time on zones that intersect,
@@ -40,12 +54,12 @@ safe. Catching that would change the log's format, so it's left to the owner.
 - A run ends early if a child can't be started, ends by itself, or logs a line that isn't an event or
   isn't on the runner's clock. SIGINT, SIGTERM and SIGHUP end it too. The log is checked either way.
 - Vehicles are stopped before the controller, so that they can release their zones.
-- A kill is SIGKILL, and also ends whatever the child started. One that's drawn for something that's
-  already down is left out of the schedule.
+- A kill is SIGKILL, and also ends whatever the child started, with no warning. One that's drawn for
+  something that's already down is left out of the schedule.
 - A longer `--duration` extends a seed's schedule, and doesn't change its beginning.
 - On a busy machine a step may be late, but it's never skipped or taken out of order. A restart waits
   until the killed process has gone.
-- A last line that a kill may have cut short is kept as a note, and isn't an event.
+- A child's last line that a kill may have cut short is kept as a note, and isn't an event.
 - A log opens with the runner's `begin` and closes with its `finish`. Lines outside them are a doubt,
   and are still checked.
 - A process's lines lie between its `start` and its `end`, both in the log's order and in time. Any

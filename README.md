@@ -27,6 +27,9 @@ million grant lines, from a controller that renews four times a second, it takes
 | 2 | none | An option or a file couldn't be used |
 | 3 | INCONCLUSIVE | There was no violation, but there's a **doubt**: the run was stopped early, a child ended by itself, the log is damaged or cut short, or no vehicle entered a zone |
 
+SAFE doesn't say that the controller kept working after its restarts, or that anything was killed.
+The report's last lines count the grants and the kills.
+
 ## Your own floor, controller and vehicles
 `--floor FILE` has a line for each zone: its name, and its left, top, right and bottom edges as whole
 numbers. Zones that only touch don't intersect.
@@ -91,6 +94,8 @@ socket: `request VEHICLE TICKET ZONE`, which gets `granted EXPIRES` or `refused`
 The proof begins at the lines that the checker is given, and takes their times, names and numbers as
 the parser reads them. It ends at the verdict and the findings, and not at their words. It can't see
 damage that leaves a whole log, such as a grant line that was deleted or a digit that was changed.
+And a log that's cut short can show a violation in its last moments that the lost lines would have
+cleared.
 
 **The schedule,** for any seed and options.
 - Its steps are in order of time. They're a start of each process, a kill for each outage that the
@@ -101,8 +106,8 @@ damage that leaves a whole log, such as a grant line that was deleted or a digit
 The compiler also keeps the scheduler and the checker away from clocks, files and the system's random
 numbers, so a schedule depends only on its seed and options.
 
-**A scheduled kill** sends no signal but SIGKILL as it's made. That it reaches whatever the child
-started, with no warning, is only tested.
+**A scheduled kill** sends no signal but SIGKILL. That the child and whatever it started then die, and
+that nothing else warns them first, is only tested.
 
 **The end of a run.** Unless the runner itself crashes or is killed, it doesn't finish while a child
 is still on its list of processes. That the list is right, and the child has gone, is only tested.
