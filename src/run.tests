@@ -5,6 +5,7 @@ import server/scenarios {
   CommandResult, read_file, run_command, set_disk_fault, start_command, wait, write_file,
 }
 import ./main
+import ./outcome { expect_all_collected, log, verdict }
 
 const floor = "dock 0 0 4 4\nramp 3 0 9 4\nyard 8 0 12 9\ngate 20 0 24 4"
 
@@ -20,10 +21,6 @@ fn with_soak(scene: fn()) {
     scene,
   )
 }
-
-fn log() -> Text { read_file("out/run.log") else panic("there's no log") }
-
-fn verdict(result: CommandResult) -> Str { result.stdout.lines().last() else "" }
 
 test "the built-in controller stays safe, and a later check says the same" with scenarios {
   with_soak(() => {
@@ -47,15 +44,6 @@ test "each planted fault is caught" with scenarios {
     expect result.exit_code == 1 and verdict(result).starts_with("UNSAFE")
     expect result.stdout.starts_with("{heading} (seed 1): ") and result.stdout.contains(clue)
   })
-}
-
-// Every process that the log starts also ends in it, and nothing follows the runner's last line.
-fn expect_all_collected(log_text: Str) {
-  lines = log_text.lines()
-  started = lines.filter(line => line.ends_with(" start")).map(line => copy line.words().list()[1])
-  ended = lines.filter(line => line.contains(" end ")).map(line => copy line.words().list()[1])
-  expect not started.is_empty() and started.sorted() == ended.sorted()
-  expect lines[lines.size - 1].ends_with(" runner finish")
 }
 
 test "a signal ends the run in good order, and what was logged is checked" with scenarios {
