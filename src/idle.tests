@@ -2,7 +2,7 @@
 import io
 import tasks
 import records/floor as floors
-import server/scenarios { run_command }
+import server/scenarios { run_command, start_command, wait, write_file }
 import simulator/controller
 import ./main
 import ./outcome { expect_all_collected, log, troubles, verdict }
@@ -24,9 +24,41 @@ fn sleeper() {
   })
 }
 
+fn say(event: Str) { Console.print("{Clock.monotonic_micros()} {event}") }
+
+// It keeps renewing each vehicle's own zone, and chatters, none of which is an entry.
+fn busybody() {
+  loop {
+    for number in 1..=3 {
+      say("grant v{number}.1 1 z{number} {Clock.monotonic_micros() + 60_000_000}")
+    }
+
+    say("note enter z1")
+    Log.line("{Clock.monotonic_micros()} enter z1")
+    if tasks.sleep(20s) is not :woke { return }
+  }
+}
+
+// It enters its own zone at the times in its file, which are seconds since it started.
+fn punctual() {
+  began = Clock.monotonic()
+  number = Env.args()[5][1..2]
+  for word in io.read_text("times{number}").words() {
+    due = began + (word.to_int() else panic("not a time")) * 1s
+    _ = tasks.sleep(due - Clock.monotonic())
+    say("enter z{number}")
+    _ = tasks.sleep(3s)
+    say("exit z{number}")
+  }
+
+  _ = tasks.sleep(1h)
+}
+
 fn child(name: Str) -> u8 {
   match name {
     "sleeper" => sleeper() catch e { panic("the controller failed: {e}") }
+    "busybody" => busybody()
+    "punctual" => punctual() catch e { panic("the vehicle failed: {e}") }
     else => return main.main()
   }
 
@@ -54,4 +86,63 @@ test "a controller that hangs after a restart isn't called safe" with scenarios 
     expect troubles() == ["runner trouble saw no vehicle enter a zone for 60s"]
     expect_all_collected(log())
   })
+}
+
+// Drawn times are multiples of 7s, so none is close enough to 60s for a start's delay to matter.
+const tick = 7s
+
+type Gap = Int where 1 <= it <= 10
+type Ticks = Int where 0 <= it <= 30
+type Number = Int where 1 <= it <= 3
+type Entries = List<(Gap, Number)> where it.size <= 6
+
+// The vehicles enter zones with these gaps, and the run lasts for one more. Meanwhile the runner is
+// suspended once, so that it reads some entries late, and those of different vehicles out of order.
+fn expect_right_verdict(
+  entries: Entries,
+  last_gap: Gap,
+  suspended_at: Ticks,
+  suspended_for: Ticks,
+) {
+  var times: List<Text> = ["", "", ""], now = 0s, longest_gap = 0s
+  for (gap, number) in entries {
+    now += tick * gap
+    longest_gap = max(longest_gap, tick * gap)
+    times[number - 1].add("{now.seconds()} ")
+  }
+
+  duration = now + tick * last_gap
+  for index, text in times { write_file("times{index + 1}", text) }
+  runner = start_command(
+    "run --out out --floor floor --vehicles 3 --seed 1 --duration {duration} --kill-every 100h"
+      + " --controller busybody --vehicle punctual"
+  )
+
+  // A run goes on until the runner stops it, even if that's late.
+  var end = duration
+  wait(1s + tick * suspended_at)
+  if runner.exit_code() is none {
+    runner.signal(:stop)
+    wait(tick * suspended_for)
+    runner.signal(:cont)
+    end = max(end, 1s + tick * (suspended_at + suspended_for))
+  }
+
+  exit_code = runner.wait_for_exit(duration)
+  if max(longest_gap, end - now) > 60s {
+    expect exit_code == 3 and troubles() == ["runner trouble saw no vehicle enter a zone for 60s"]
+  } else {
+    expect exit_code == (if entries.is_empty() { 3 } else { 0 }) and troubles().is_empty()
+  }
+
+  expect_all_collected(log())
+}
+
+test "a run has trouble exactly when the floor stood still, however late the runner reads" (
+  entries: Entries,
+  last_gap: Gap,
+  suspended_at: Ticks,
+  suspended_for: Ticks,
+) with scenarios {
+  with_soak(() => expect_right_verdict(entries, last_gap, suspended_at, suspended_for))
 }
