@@ -1,9 +1,7 @@
 # Notes
 
 ## Open questions
-1. **Should a run that tried no recovery be SAFE?** Today one entry into a zone is enough. So a
-   controller that hangs after its first restart, and never grants again, is SAFE, and so is a run
-   with no kills. Either could be a doubt, but the owner would have to say how much is enough.
+1. **Should a run with no kills be SAFE?** Today it can be.
 2. **Should a violation at the very end of a cut log count?** Today it does. But a vehicle's entry
    can be logged a line ahead of its grant, so about 1 in 1,000 cuts of a sound run's log is UNSAFE,
    with a doubt beside it. Calling those INCONCLUSIVE would also play down some real violations.
@@ -30,6 +28,7 @@
 7. A run whose logs are damaged, cut short or empty is never called safe.
 8. A process holds a ticket's zone at an instant exactly when some grant of that ticket has begun and
    hasn't expired, and the process hasn't yet released the ticket.
+9. A new run in which no vehicle entered a zone for longer than `--max-idle` is never SAFE.
 
 ## Other rules
 - The runner defines the protocol and the log's format, and has a controller and vehicles of its own
@@ -53,6 +52,9 @@
 - A grant covers only the zone that it names, and not another that lies inside that one.
 - A run ends early if a child can't be started, ends by itself, or logs a line that isn't an event or
   isn't on the runner's clock. SIGINT, SIGTERM and SIGHUP end it too. The log is checked either way.
+- A standstill goes by the times on the `enter` lines. So one that's only found afterward, as when the
+  runner was suspended, still ends the run, and an entry that's waiting in a pipe counts. The runner
+  looks 1 MB ahead in each pipe, which is all that Linux lets one hold by default.
 - Vehicles are stopped before the controller, so that they can release their zones.
 - A kill is SIGKILL, and also ends whatever the child started, with no warning. One that's drawn for
   something that's already down is left out of the schedule.

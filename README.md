@@ -25,10 +25,25 @@ million grant lines, from a controller that renews four times a second, it takes
 | 0 | SAFE | The run finished, and there was no violation |
 | 1 | UNSAFE | There was a violation |
 | 2 | none | An option or a file couldn't be used |
-| 3 | INCONCLUSIVE | There was no violation, but there's a **doubt**: the run was stopped early, a child ended by itself, the log is damaged or cut short, or no vehicle entered a zone |
+| 3 | INCONCLUSIVE | There was no violation, but there's a **doubt**: the run was stopped early, a child ended by itself, the floor stood still, the log is damaged or cut short, or no vehicle entered a zone |
 
-SAFE doesn't say that the controller kept working after its restarts, or that anything was killed.
-The report's last lines count the grants and the kills.
+## When a run ends early
+**The floor stands still.** If more than `--max-idle` (60s by default) passes with no vehicle entering
+a zone, the runner logs `trouble saw no vehicle enter a zone for 60s` and ends the run. It counts from
+the latest entry, or else the run's beginning, until it begins to stop the children. Grants, renewals,
+restarts and notes aren't entries.
+
+A shorter standstill goes unnoticed, so a controller that hangs until its next restart, or in a run's
+last minute, can still be SAFE. Raise the limit if a sound run can go that long without an entry: with
+a long `--lease`, since killed vehicles keep their zones until it's over, with a long `--max-downtime`,
+with few or slow vehicles, or with programs that are slow to start.
+
+The children are then stopped as usual and the log is checked, so the run is UNSAFE if it had a
+violation, and otherwise INCONCLUSIVE. Only `soak run` watches for this. `soak check` goes by the
+`trouble` lines that it finds.
+
+## What a verdict leaves out
+SAFE doesn't say that anything was killed. The report's last lines count the grants and the kills.
 
 ## Your own floor, controller and vehicles
 `--floor FILE` has a line for each zone: its name, and its left, top, right and bottom edges as whole
@@ -108,6 +123,10 @@ numbers, so a schedule depends only on its seed and options.
 
 **A scheduled kill** sends no signal but SIGKILL. That the child and whatever it started then die, and
 that nothing else warns them first, is only tested.
+
+**A standstill.** From the entries that it's given, in any order, the idle timer finds exactly whether
+and when more than `--max-idle` passed without one. That the runner gives it every entry, asks it in
+time and then ends the run is only tested.
 
 **The end of a run.** Unless the runner itself crashes or is killed, it doesn't finish while a child
 is still on its list of processes. That the list is right, and the child has gone, is only tested.

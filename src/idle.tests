@@ -1,8 +1,9 @@
 // These tests run whole soaks in which the vehicles may stop entering zones.
+import exec { Script }
 import io
 import tasks
 import records/floor as floors
-import server/scenarios { run_command, start_command, wait, write_file }
+import server/scenarios { CommandResult, run_command, start_command, wait, write_file }
 import simulator/controller
 import ./main
 import ./outcome { expect_all_collected, log, troubles, verdict }
@@ -145,4 +146,63 @@ test "a run has trouble exactly when the floor stood still, however late the run
   suspended_for: Ticks,
 ) with scenarios {
   with_soak(() => expect_right_verdict(entries, last_gap, suspended_at, suspended_for))
+}
+
+test "entries that were read late count, and don't excuse a gap between them" with scenarios {
+  entries: List<(Gap, Number)> = each([(8, 1), (8, 2), (8, 1)], [(2, 1), (9, 2), (2, 1)])
+  with_soak(() => expect_right_verdict(entries, 8, 0, 23))
+}
+
+const quiet = "--floor floor --vehicles 1 --seed 1 --kill-every 100h --controller busybody"
+
+// The time of the log's first line that has this text, since the run began.
+fn time_of(text: Str) -> Duration {
+  times = [" runner begin ", text].map(wanted => {
+    log().lines().first_where(line => line.contains(wanted))?.cut(' ').0.to_int()
+      else panic("no line has {wanted}")
+  })
+
+  (times[1] - times[0]) * 1us
+}
+
+test "the run ends as soon as the limit has passed, even if nothing else happens" with scenarios {
+  with_soak(() => {
+    write_file("times1", "1 5")
+    result = run_command("run --out out {quiet} --vehicle punctual --max-idle 4500ms")
+    expect result.exit_code == 3 and result.stdout.contains(" --lease 5s --max-idle 4.5s --floor ")
+    expect troubles() == ["runner trouble saw no vehicle enter a zone for 4.5s"]
+    expect 9500ms < time_of(" trouble ") <= time_of(" runner finish") < 9550ms
+  })
+}
+
+test "time spent stopping the children doesn't count" with scenarios {
+  with_soak(() => {
+    Exec.register("stubborn", Script { steps: [:sleep(1h)], ignores_signals: true })
+    _ = run_command("run --out out {quiet} --vehicle stubborn --duration 1s --max-idle 2s")
+    expect time_of(" runner finish") > 6s and troubles().is_empty()
+  })
+}
+
+test "a run that stands still reports its violations too" with scenarios {
+  with_soak(() => {
+    result = run_command(
+      "run --out out --floor floor --vehicles 3 --seed 5 --controller sleeper --fault reckless"
+    )
+    expect result.exit_code == 1 and result.stdout.starts_with("TRESPASS (seed 5)")
+    expect troubles() == ["runner trouble saw no vehicle enter a zone for 60s"]
+    expect_all_collected(log())
+  })
+}
+
+test "the limit doesn't change the schedule" with scenarios {
+  with_soak(() => {
+    expect run_command("run --dry-run --seed 42 --vehicles 2 --duration 5s --max-idle 1s")
+      == CommandResult {
+        stdout: "seed 42\n0.000s start controller\n0.000s start v1\n0.000s start v2\n"
+          + "0.168s kill v2\n2.018s start v2\n2.151s kill v2\n3.852s start v2\n",
+      }
+
+    refused = run_command("run --dry-run --seed 42 --max-idle 0s")
+    expect refused.exit_code == 2 and refused.stdout == "" and refused.stderr.contains("1ms")
+  })
 }

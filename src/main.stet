@@ -32,6 +32,7 @@ data RunOptions {
   max_downtime: Span = 2s,        // the longest wait before a restart
   controller_share: Percent = 5,  // the percentage of kills that are aimed at the controller
   lease: Span = 5s,               // how long a grant should last
+  max_idle: Span = 60s,           // end the run if no vehicle enters a zone for longer than this
   floor: cli.File?,               // the zones (by default, a grid of lanes and crossings)
   controller: cli.Setting?,       // the controller to run, in place of the built-in one
   vehicle: cli.Setting?,          // the vehicle to run, in place of the built-in one
@@ -128,6 +129,7 @@ fn RunOptions.text(self) -> Text {
   text.add(
     " --max-downtime {@max_downtime} --controller-share {@controller_share} --lease {@lease}"
   )
+  text.add(" --max-idle {@max_idle}")
   if @floor is some(file) { text.add(" --floor {shlex.quote(file.text())}") }
   if @controller is some(program) { text.add(" --controller {shlex.quote(program.text())}") }
   if @vehicle is some(program) { text.add(" --vehicle {shlex.quote(program.text())}") }
@@ -176,7 +178,7 @@ fn run(options: RunOptions) -> u8 {
   Log.line(
     "soak: running for {plan.duration} with seed {plan.seed}, and logging to {log.display()}"
   )
-  soak.run(plan, options.text(), floor, log, source => launcher.command(source))
+  soak.run(plan, options.max_idle, options.text(), floor, log, source => launcher.command(source))
   check(folder)
 }
 

@@ -114,6 +114,7 @@ test "options that can't be used start nothing" with scenarios {
   options = each(
     "--vehicles 0",
     "--duration 0s",
+    "--max-idle 999us",
     "--controller-share 101",
     "--floor missing",
     "--fault hasty --controller theirs",
@@ -156,7 +157,7 @@ test "a run with no seed reports the options that repeat its schedule" with scen
   with_soak(() => {
     report = run_command("run --out out {small} --kill-every 700ms --fault hasty").stdout
     options = report.cut_text("Run with ").1?.cut('\n').0 else panic("no options")
-    expect options.ends_with(" --floor floor --fault hasty")
+    expect options.ends_with(" --lease 2s --max-idle 60s --floor floor --fault hasty")
     expect_log_follows(run_command("run --dry-run {options}").stdout)
   })
 }

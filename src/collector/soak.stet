@@ -4,18 +4,28 @@ pub module
 import clock
 import sockets { SignalQueue }
 import tasks
-import chaos/schedule { Plan, Step, Target }
+import chaos/schedule { Plan, Span, Step, Target }
 import records/events { Source }
 import records/floor { Floor }
 import ./fleet { Fleet }
 import ./logbook { Logbook }
 
-type Soak { fleet: Fleet, log: Logbook, signals: read SignalQueue, began: MonotonicTime }
+// A round of `collect` reads 64 KB of each pipe, and Linux lets a child enlarge its pipe to 1 MB.
+const rounds_to_empty_a_pipe = 16
+
+type Soak {
+  fleet: Fleet,
+  log: Logbook,
+  signals: read SignalQueue,
+  began: MonotonicTime,
+  has_stood_still: Bool = false,
+}
 
 // Runs until the plan's time is up, a signal arrives or the log shows trouble. However it ends,
 // the children are then stopped and their output is read to its end. `options` are only logged.
 pub fn run(
   plan: Plan,
+  max_idle: Span,
   options: Str,
   floor: Floor,
   log_path: Path,
@@ -27,12 +37,11 @@ pub fn run(
   sockets.receive_signals([:int, :term, :hup], signals => {
     var soak = Soak {
       fleet: Fleet.new(),
-      log: Logbook.create(log_path, floor),
+      log: Logbook.begin(log_path, floor, plan.seed, options, max_idle),
       signals,
       began: Clock.monotonic(),
     }
 
-    soak.log.add(:runner, :begin(plan.seed, options))
     for step in steps {
       if not soak.wait_for_turn(step) { break }
       match step.action {
@@ -68,8 +77,32 @@ fn Soak.collect(edit self, limit: Duration) {
   }
 }
 
+// Logs trouble, once, if the floor has stood still for too long at any time until now.
+fn Soak.check_idle(edit self) {
+  if @has_stood_still { return }
+  now = Clock.monotonic_micros()
+
+  // An entry may still be in a pipe. Reading until all is quiet could take forever.
+  for _ in 0..rounds_to_empty_a_pipe {
+    if now > @log.idle_deadline() { @collect(0s) }
+  }
+
+  if now > @log.idle_deadline() {
+    @has_stood_still = true
+    @log.add(:runner, :trouble("saw no vehicle enter a zone for {@log.idle.limit}"))
+  }
+}
+
+// This is `collect`, for the part of the run in which the vehicles have to keep moving.
+fn Soak.watch(edit self, limit: Duration) {
+  until_overdue = (@log.idle_deadline() + 1 - Clock.monotonic_micros()) * 1us
+  @collect(min(limit, until_overdue))
+  @check_idle()
+}
+
 fn Soak.wait_until(edit self, time: Duration) {
-  while not @log.has_trouble and clock.since(@began) < time { @collect(time - clock.since(@began)) }
+  while not @log.has_trouble and clock.since(@began) < time { @watch(time - clock.since(@began)) }
+  @check_idle()  // If the runner is behind, it hasn't watched at all.
 }
 
 // On a busy machine a step may be late, but it's never skipped or taken out of order. Returns false
@@ -78,7 +111,10 @@ fn Soak.wait_for_turn(edit self, step: Step) -> Bool {
   @wait_until(step.at)
 
   // Two controllers at once would be the runner's bug, and not theirs.
-  while step.action == :start and @fleet.has(step.target) { @collect(forever) }
+  while not @log.has_trouble and step.action == :start and @fleet.has(step.target) {
+    @watch(forever)
+  }
+
   not @log.has_trouble
 }
 

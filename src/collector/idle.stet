@@ -1,0 +1,70 @@
+// Works out how long the floor has stood still, by the times at which vehicles entered zones. Those
+// can be read late, and out of order.
+import chaos/schedule { Span }
+import records/events { Entry, Time }
+
+// Some vehicle entered a zone after `from`, and no more than `limit` after it.
+spec fn has_entry_within(log: [Entry], from: Int, limit: Span) -> Bool {
+  any entry in log {
+    entry.event is :enter(_) and from < entry.at <= from + limit.micros()
+  }
+}
+
+pub type IdleTimer {
+  pub readonly began: Time,
+  pub readonly limit: Span,
+  // The floor is known to have kept moving until this time.
+  moving_until: Time,
+  // The entries that may be later than that.
+  pending: List<Time> = [],
+  pub readonly log: ProofOnly<List<Entry>> = proof_only([]),
+}
+  claim @began <= @moving_until
+  claim every from in @began..@moving_until { has_entry_within(@log, from, @limit) }
+  claim every entry in @log {
+    if entry.event is :enter(_) { entry.at <= @moving_until or @pending.has(entry.at) }
+  }
+  claim every at in @pending {
+    any entry in @log { entry.event is :enter(_) and entry.at == at }
+  }
+
+// The rule: between the run's beginning and `now`, more than the limit passed with no entry.
+spec fn IdleTimer.stood_still_by(self, now: Int) -> Bool {
+  any from in @began..now - @limit.micros() { not has_entry_within(@log, from, @limit) }
+}
+
+pub fn IdleTimer.new(began: Time, limit: Span) -> IdleTimer {
+  claim result.began == began and result.limit == limit and result.log.is_empty()
+
+  IdleTimer { began, limit, moving_until: began }
+}
+
+// Takes each line of the log in turn.
+pub fn IdleTimer.add(edit self, entry: Entry) {
+  claim @log == old @log + [entry]
+
+  @log = proof_only(@log + [entry])
+  if entry.event is :enter(_) { @pending.push(entry.at) }
+}
+
+// The last instant at which the floor hasn't yet stood still for too long, by the lines so far. An
+// entry that comes after it doesn't move it, until others fill the gap.
+pub fn IdleTimer.deadline(edit self) -> Int {
+  claim @log == old @log
+  claim every now: Int { (now > result) == @stood_still_by(now) }
+
+  var until = @moving_until
+  @pending.sort()
+  for index, at in @pending {
+    invariant @moving_until <= until
+    invariant every from in @began..until { has_entry_within(@log, from, @limit) }
+    invariant every done in @pending[..index] { done <= until or done > until + @limit.micros() }
+
+    if until < at <= until + @limit.micros() { until = at }
+  }
+
+  prove not has_entry_within(@log, until, @limit)
+  @moving_until = until
+  @pending.retain(at => at > until)
+  until + @limit.micros()
+}
