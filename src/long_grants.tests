@@ -1,6 +1,8 @@
 // These tests run whole soaks in which the controller's grants may last far longer than --lease.
+import io
+import sockets
 import tasks
-import server/scenarios { start_command }
+import server/scenarios { run_command, start_command, write_file }
 import ./main
 import ./outcome { expect_all_collected, log, troubles }
 
@@ -16,9 +18,36 @@ fn nanosecond_controller() {
   _ = tasks.sleep(1h)
 }
 
+// When the controller logs a grant. Its very last line has no line ending.
+type Phase = first_life | restarted | stopping | last_line
+
+// The file that's named for a phase has the length of each of its grants, in microseconds.
+fn planned_grants(phase: Phase) -> List<Text> {
+  now = Clock.monotonic_micros()
+  io.read_text("./{phase.name}").words().map(length => {
+    "{now} grant v1.1 1 dock {now + (length.to_int() else panic("not a length"))}"
+  })
+}
+
+fn planned_controller() {
+  _ = sockets.until_signal([:term], forever, () => {
+    for line in planned_grants(if io.exists("ran") { :restarted } else { :first_life }) {
+      io.write_stdout("{line}\n")
+    }
+
+    io.save("ran", "")
+    _ = tasks.sleep(1h)
+  })
+
+  io.write_stdout((planned_grants(:stopping).map(line => "{line}\n")).join(""))
+  io.write_stdout(planned_grants(:last_line).join("\n"))
+}
+
 fn child(name: Str) -> u8 {
   match name {
     "nanoseconds" => nanosecond_controller()
+    "planned" => planned_controller() catch e { panic("the controller failed: {e}") }
+    "parked" => _ = tasks.sleep(1h)
     else => return main.main()
   }
 
@@ -47,4 +76,60 @@ test "an expiry in nanoseconds ends the run at once, and the report says why" wi
     expect troubles() == ["controller.1 {too_long}"]
     expect_all_collected(log())
   })
+}
+
+// A lease needn't be a whole number of milliseconds.
+type LeaseMicros = Int where 1000 <= it <= 1_000_000_000_000
+
+// How much longer than 100 leases a grant lasts.
+table Excess | micros: Int {
+  well_under | -100_000
+  just_under | -1
+  exactly    | 0
+  just_over  | 1
+  far_over   | 1 << 61
+}
+
+type Grants = List<(Phase, Excess)> where it.size <= 5
+
+fn expect_first_long_grant_flagged(lease: LeaseMicros, grants: Grants) {
+  for phase in Phase.all {
+    planned = grants.filter(grant => grant.0 == phase)
+    write_file(phase.name, planned.map(grant => "{100 * lease + grant.1.micros} ").join(""))
+  }
+
+  // This seed kills the controller at 0.168s, and restarts it at 1.529s.
+  result = run_command(
+    "run --out out --floor floor --seed 42 --duration 2s --controller-share 100"
+      + " --lease {lease}us --vehicles 1 --vehicle parked --controller planned"
+  )
+
+  lines = log().lines().map(line => line.words().list())
+  first_long = lines.find_where(words => {
+    words is [at, _, "grant", _, _, _, expires]
+      and (expires.to_int() else panic("not a time")) - (at.to_int() else panic("not a time"))
+        > 100 * lease
+  })
+
+  expect (first_long is not none) == grants.any(grant => grant.1.micros > 0)
+  if first_long is some(index) {
+    expected = "{lines[index][1]} {too_long}"
+    expect troubles() == [expected] and lines[index + 1][1..].join(" ") == expected
+  } else {
+    expect troubles().is_empty()
+  }
+
+  // The run ends early just for that, and no grant is dropped.
+  ends_early = grants.any(grant => grant.0 == :first_life and grant.1.micros > 0)
+  expect log().contains(" controller.2 start\n") == not ends_early
+  logged = grants.count(grant => not (ends_early and grant.0 == :restarted))
+  expect result.stdout.contains("Checked {logged.with_noun("grant", "grants")}, ")
+  expect_all_collected(log())
+}
+
+test "a run's first grant of over 100 leases is followed by trouble, and no other is" (
+  lease: LeaseMicros,
+  grants: Grants,
+) with scenarios {
+  with_soak(() => expect_first_long_grant_flagged(lease, grants))
 }
