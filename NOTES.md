@@ -8,13 +8,9 @@
 3. **Should the log's lines be numbered or have checksums?** Rule 7 only covers damage that the runner
    couldn't have written. A log that has lost a whole grant line, or had a digit changed, can still be
    called safe. Catching that would change the log's format.
-4. **Should a grant that's far longer than `--lease` end the run?** Today any expiry is believed. If a
-   controller logs it in the wrong unit, killed vehicles hold their zones for good, and conflicts grow
-   with the square of the run's length. Half an hour gives 700,000 and takes 630 MB to check, so eight
-   hours would run out of memory with no report.
-5. **Should a crash while stopping be a doubt?** Today a child may end in any way once it has been sent
+4. **Should a crash while stopping be a doubt?** Today a child may end in any way once it has been sent
    the run's last SIGTERM, even by a segmentation fault.
-6. **Can a restarted vehicle still be inside a zone?** Today it can't. If it logs an exit from the zone
+5. **Can a restarted vehicle still be inside a zone?** Today it can't. If it logs an exit from the zone
    that it was killed in, without entering again, that's a doubt.
 
 ## Rules that must always hold
@@ -28,7 +24,10 @@
 7. A run whose logs are damaged, cut short or empty is never called safe.
 8. A process holds a ticket's zone at an instant exactly when some grant of that ticket has begun and
    hasn't expired, and the process hasn't yet released the ticket.
-9. A new run in which no vehicle entered a zone for longer than `--max-idle` is never SAFE.
+9. A new run in which no vehicle entered a zone for longer than `--max-idle`, or which had a grant of
+   more than 100 leases, is never SAFE.
+10. A run that ends early for either reason leaves no child running, keeps all that they logged, and
+    still reports every violation.
 
 ## Other rules
 - The runner defines the protocol and the log's format, and has a controller and vehicles of its own
@@ -55,6 +54,8 @@
 - A standstill goes by the times on the `enter` lines. So one that's only found afterward, as when the
   runner was suspended, still ends the run, and an entry that's waiting in a pipe counts. The runner
   looks 1 MB ahead in each pipe, which is all that Linux lets one hold by default.
+- A grant of more than 100 leases is trouble even while the children are being stopped, and even if it
+  holds nothing. The limit goes by `--lease` exactly, and not by the whole milliseconds of `--lease-ms`.
 - Vehicles are stopped before the controller, so that they can release their zones.
 - A kill is SIGKILL, and also ends whatever the child started, with no warning. One that's drawn for
   something that's already down is left out of the schedule.

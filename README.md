@@ -25,7 +25,7 @@ million grant lines, from a controller that renews four times a second, it takes
 | 0 | SAFE | The run finished, and there was no violation |
 | 1 | UNSAFE | There was a violation |
 | 2 | none | An option or a file couldn't be used |
-| 3 | INCONCLUSIVE | There was no violation, but there's a **doubt**: the run was stopped early, a child ended by itself, the floor stood still, the log is damaged or cut short, or no vehicle entered a zone |
+| 3 | INCONCLUSIVE | There was no violation, but there's a **doubt**: the run was stopped early, a child ended by itself, the floor stood still, a grant was far too long, the log is damaged or cut short, or no vehicle entered a zone |
 
 ## When a run ends early
 **The floor stands still.** If more than `--max-idle` (60s by default) passes with no vehicle entering
@@ -38,8 +38,12 @@ last minute, can still be SAFE. Raise the limit if a sound run can go that long 
 a long `--lease`, since killed vehicles keep their zones until it's over, with a long `--max-downtime`,
 with few or slow vehicles, or with programs that are slow to start.
 
-The children are then stopped as usual and the log is checked, so the run is UNSAFE if it had a
-violation, and otherwise INCONCLUSIVE. Only `soak run` watches for this. `soak check` goes by the
+**A grant is far too long.** If its EXPIRES is more than 100 times `--lease` after its own TIME, as when
+it's in the wrong unit, the run ends. The grant is kept and checked like any other, and a run's first
+is followed by `trouble granted a zone for more than 100 times --lease`.
+
+Either way, the children are stopped as usual and the log is checked, so the run is UNSAFE if it had a
+violation, and otherwise INCONCLUSIVE. Only `soak run` watches for these. `soak check` goes by the
 `trouble` lines that it finds.
 
 ## What a verdict leaves out
@@ -127,6 +131,10 @@ that nothing else warns them first, is only tested.
 **A standstill.** From the entries that it's given, in any order, the idle timer finds exactly whether
 and when more than `--max-idle` passed without one. That the runner gives it every entry, asks it in
 time and then ends the run is only tested.
+
+**A long grant.** Once a grant of more than 100 leases has been added to the log, so has a `trouble`
+entry, and other entries add none. Its words and place, that it comes once, and that it reaches the
+file and ends the run are only tested.
 
 **The end of a run.** Unless the runner itself crashes or is killed, it doesn't finish while a child
 is still on its list of processes. That the list is right, and the child has gone, is only tested.

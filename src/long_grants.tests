@@ -29,18 +29,19 @@ fn planned_grants(phase: Phase) -> List<Text> {
   })
 }
 
+fn write_grants(phase: Phase) {
+  io.write_stdout(planned_grants(phase).map(line => "{line}\n").join(""))
+}
+
 fn planned_controller() {
-  _ = sockets.until_signal([:term], forever, () => {
-    for line in planned_grants(if io.exists("ran") { :restarted } else { :first_life }) {
-      io.write_stdout("{line}\n")
-    }
-
-    io.save("ran", "")
-    _ = tasks.sleep(1h)
+  phase: Phase = if io.exists("ran") { :restarted } else { :first_life }
+  io.save("ran", "")
+  sockets.receive_signals([:term], signals => {
+    write_grants(phase)
+    _ = signals.next()
+    write_grants(:stopping)
+    io.write_stdout(planned_grants(:last_line).join("\n"))
   })
-
-  io.write_stdout((planned_grants(:stopping).map(line => "{line}\n")).join(""))
-  io.write_stdout(planned_grants(:last_line).join("\n"))
 }
 
 fn child(name: Str) -> u8 {
@@ -92,7 +93,7 @@ table Excess | micros: Int {
 
 type Grants = List<(Phase, Excess)> where it.size <= 5
 
-fn expect_first_long_grant_flagged(lease: LeaseMicros, grants: Grants) {
+fn expect_first_long_grant_flagged(lease: Int, grants: Grants) {
   for phase in Phase.all {
     planned = grants.filter(grant => grant.0 == phase)
     write_file(phase.name, planned.map(grant => "{100 * lease + grant.1.micros} ").join(""))
@@ -132,4 +133,11 @@ test "a run's first grant of over 100 leases is followed by trouble, and no othe
   grants: Grants,
 ) with scenarios {
   with_soak(() => expect_first_long_grant_flagged(lease, grants))
+}
+
+test "the limit is exact, even where 100 leases are more than a Duration holds" with scenarios {
+  lease = each(1_000_000, 1500, 20_000_000_000_000_000)
+  phase = each(Phase.all)
+  excess = each(Excess.exactly, :just_over)
+  with_soak(() => expect_first_long_grant_flagged(lease, [(phase, :exactly), (phase, excess)]))
 }

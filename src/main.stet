@@ -178,7 +178,8 @@ fn run(options: RunOptions) -> u8 {
   Log.line(
     "soak: running for {plan.duration} with seed {plan.seed}, and logging to {log.display()}"
   )
-  soak.run(plan, options.max_idle, options.text(), floor, log, source => launcher.command(source))
+  limits = soak.Limits { lease: options.lease, max_idle: options.max_idle }
+  soak.run(plan, limits, options.text(), floor, log, source => launcher.command(source))
   check(folder)
 }
 

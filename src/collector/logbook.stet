@@ -5,30 +5,67 @@ import records/events { Entry, Event, Source }
 import records/floor { Floor }
 import ./idle { IdleTimer }
 
+// A grant that lasts for more leases than this probably has its expiry in the wrong unit.
+const max_leases = 100
+
+// What the children have to keep to, or the run ends early.
+pub data Limits { lease: Span, max_idle: Span }
+
 pub type Logbook {
   pub readonly floor: read Floor,
   // The run can no longer be shown to be safe, so there's no point in going on.
   pub readonly has_trouble: Bool = false,
   pub readonly idle: IdleTimer,
+  lease: Span,
+  has_long_grant: Bool = false,
   file: io.File,
   unwritten: Text = "",
   failure: io.Error? = none,
 }
+  claim if @has_long_grant { @shows_trouble() }
+
+// The run will end, and its log has a trouble line. The timer is given every entry of the log.
+spec fn Logbook.shows_trouble(self) -> Bool {
+  @has_trouble and any entry in @idle.log { entry.event is :trouble(_) }
+}
+
+fn is_long_grant(entry: Entry, lease: Span) -> Bool {
+  claim result
+    == (entry.event is :grant(_, _, _, expires) and expires > entry.at + 100 * lease.micros())
+
+  :grant(_, _, _, expires) = entry.event else return false
+  i128(expires - entry.at) > i128(lease.micros()) * max_leases
+}
 
 // Creates the file, and logs the run's beginning.
-pub fn Logbook.begin(path: Path, floor: Floor, seed: u64, options: Str, max_idle: Span) -> Logbook {
+pub fn Logbook.begin(path: Path, floor: Floor, seed: u64, options: Str, limits: Limits) -> Logbook {
   file = io.create_new(path, replacing: none)
   at = Clock.monotonic_micros()
-  var log = Logbook { floor, idle: IdleTimer.new(at, max_idle), file }
+  var log = Logbook { floor, idle: IdleTimer.new(at, limits.max_idle), lease: limits.lease, file }
   log.add_all([Entry { at, source: :runner, event: :begin(seed, options) }])
   log
 }
 
+fn Logbook.write(edit self, entry: Entry) {
+  @unwritten.add(entry.line(@floor))
+  @idle.add(entry)
+  if entry.event is :trouble(_) { @has_trouble = true }
+}
+
 pub fn Logbook.add_all(edit self, entries: [Entry]) {
+  claim if entries.any(entry => is_long_grant(entry, @lease)) {
+    @shows_trouble()
+  } else {
+    @idle.log == old @idle.log + entries
+  }
+
   for entry in entries {
-    @unwritten.add(entry.line(@floor))
-    @idle.add(entry)
-    if entry.event is :trouble(_) { @has_trouble = true }
+    @write(entry)
+    if not @has_long_grant and is_long_grant(entry, @lease) {
+      event: Event = :trouble("granted a zone for more than {max_leases} times --lease")
+      @write(Entry { at: Clock.monotonic_micros(), source: entry.source, event })
+      @has_long_grant = true
+    }
   }
 }
 

@@ -4,11 +4,13 @@ pub module
 import clock
 import sockets { SignalQueue }
 import tasks
-import chaos/schedule { Plan, Span, Step, Target }
+import chaos/schedule { Plan, Step, Target }
 import records/events { Source }
 import records/floor { Floor }
 import ./fleet { Fleet }
 import ./logbook { Logbook }
+
+pub type Limits = logbook.Limits
 
 // A round of `collect` reads 64 KB of each pipe, and Linux lets a child enlarge its pipe to 1 MB.
 const rounds_to_empty_a_pipe = 16
@@ -25,7 +27,7 @@ type Soak {
 // the children are then stopped and their output is read to its end. `options` are only logged.
 pub fn run(
   plan: Plan,
-  max_idle: Span,
+  limits: Limits,
   options: Str,
   floor: Floor,
   log_path: Path,
@@ -37,7 +39,7 @@ pub fn run(
   sockets.receive_signals([:int, :term, :hup], signals => {
     var soak = Soak {
       fleet: Fleet.new(),
-      log: Logbook.begin(log_path, floor, plan.seed, options, max_idle),
+      log: Logbook.begin(log_path, floor, plan.seed, options, limits),
       signals,
       began: Clock.monotonic(),
     }
