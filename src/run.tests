@@ -1,8 +1,9 @@
 // These tests run whole soaks on a simulated machine, with the built-in programs as children.
 import exec { Script }
+import io
 import unix
 import server/scenarios {
-  CommandResult, read_file, run_command, set_disk_fault, start_command, wait, write_file,
+  CommandResult, main_host, read_file, run_command, set_disk_fault, start_command, wait, write_file,
 }
 import ./main
 import ./outcome { expect_all_collected, log, verdict }
@@ -196,5 +197,14 @@ test "whatever fails, a log that passes is a whole one" with scenarios {
     if is_safe {
       expect_all_collected(checked else panic("a missing log passed"))
     }
+  })
+}
+
+test "more than 1,000 vehicles are refused, before a folder is made" with scenarios {
+  options = each("--dry-run", "--out out")
+  with_soak(() => {
+    result = run_command("run {options} --seed 42 --duration 1s --vehicles 1001")
+    expect result.exit_code == 2 and result.stdout == "" and result.stderr.contains("vehicles")
+    expect not main_host().run_function(() => io.exists("out")) and Exec.calls.is_empty()
   })
 }
