@@ -113,6 +113,9 @@ pub fn steps(plan: Plan) -> List<Step> uses nothing {
   claim result.sorted((a, b) => a.at < b.at) and has_no_ties(result)
   claim every step in result { 0s <= step.at < plan.duration }
 
+  // No plan can swamp the machine with vehicles.
+  claim every step in result { step.target is not :vehicle(number) or 1 <= number <= 1000 }
+
   // The steps are the first starts and those of the outages, and no others.
   claim every target: Target {
     if is_in_plan(target, plan) { result.has(Step { at: 0s, action: :start, target }) }
