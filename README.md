@@ -15,7 +15,8 @@ Each is reported with the seed and the log lines around it. It runs on Linux.
     # Plant a bug in the built-in controller, and see it caught.
     out/soak run --out demo --seed 42 --duration 10s --fault hasty
 
-`out/soak run --help` lists the options. The log is run.log in the run's folder. A seed and its
+`out/soak run --help` lists the options, and `--vehicles` may be 1 to 1,000.
+The log is run.log in the run's folder. A seed and its
 options repeat the kills, but not the timing of the processes, so a rare race may take several runs.
 Eight hours make about 200 MB of log, which takes 3 seconds and 770 MB of memory to check. With 4.7
 million grant lines, from a controller that renews four times a second, it takes 870 MB.
@@ -121,6 +122,7 @@ cleared.
   seed draws, and a restart for each one that ends within the run.
 - Each process's starts and kills alternate, beginning with a start, and no two are at the same time.
 - An outage lasts no longer than `--max-downtime`.
+- It has no more than 1,000 vehicles.
 
 The compiler also keeps the scheduler and the checker away from clocks, files and the system's random
 numbers, so a schedule depends only on its seed and options.

@@ -200,11 +200,19 @@ test "whatever fails, a log that passes is a whole one" with scenarios {
   })
 }
 
-test "more than 1,000 vehicles are refused, before a folder is made" with scenarios {
+test "fewer than 1 or over 1,000 vehicles are refused, before a folder is made" with scenarios {
   options = each("--dry-run", "--out out")
+  count = each("1001", "9000000000000", "99999999999999999999", "0", "-1")
   with_soak(() => {
-    result = run_command("run {options} --seed 42 --duration 1s --vehicles 1001")
+    result = run_command("run {options} --seed 42 --duration 1s --vehicles {count}")
     expect result.exit_code == 2 and result.stdout == "" and result.stderr.contains("vehicles")
     expect not main_host().run_function(() => io.exists("out")) and Exec.calls.is_empty()
+  })
+}
+
+test "1,000 vehicles are allowed" with scenarios {
+  with_soak(() => {
+    result = run_command("run --dry-run --seed 42 --duration 1s --vehicles 1000")
+    expect result.exit_code == 0 and result.stdout.contains("\n0.000s start v1000\n")
   })
 }

@@ -5,7 +5,7 @@ pub module
 import random
 
 pub type Target = controller | vehicle(Int)
-pub type VehicleCount = Int where it >= 1
+pub type VehicleCount = Int where 1 <= it <= 1000
 pub type Percent = Int where 0 <= it <= 100
 pub type Span = Duration where it >= 1ms
 
