@@ -1,17 +1,9 @@
 # Notes
 
 ## Open questions
-1. **Should a run with no kills be SAFE?** Today it can be.
-2. **Should a violation at the very end of a cut log count?** Today it does. But a vehicle's entry
-   can be logged a line ahead of its grant, so about 1 in 1,000 cuts of a sound run's log is UNSAFE,
-   with a doubt beside it. Calling those INCONCLUSIVE would also play down some real violations.
-3. **Should the log's lines be numbered or have checksums?** Rule 7 only covers damage that the runner
-   couldn't have written. A log that has lost a whole grant line, or had a digit changed, can still be
-   called safe. Catching that would change the log's format.
-4. **Should a crash while stopping be a doubt?** Today a child may end in any way once it has been sent
-   the run's last SIGTERM, even by a segmentation fault.
-5. **Can a restarted vehicle still be inside a zone?** Today it can't. If it logs an exit from the zone
-   that it was killed in, without entering again, that's a doubt.
+1. **Should `--duration` have an upper limit too?** Today it has none, and the whole schedule is made
+   before the run. So a slip such as `--duration 800000h` can use up the machine's memory, as too many
+   vehicles did. The owner would have to choose the limit.
 
 ## Rules that must always hold
 1. A conflict is reported exactly when two vehicles' holds overlap in time on zones that intersect,
@@ -21,7 +13,8 @@
 4. Every violation comes with the log lines around it, and the seed.
 5. The same seed always gives the same kill schedule.
 6. When a run ends, however it ends, no child is left running and all that each one logged is kept.
-7. A run whose logs are damaged, cut short or empty is never called safe.
+7. A run whose logs are damaged, cut short or empty is never called safe. This covers only damage
+   that the runner couldn't have written.
 8. A process holds a ticket's zone at an instant exactly when some grant of that ticket has begun and
    hasn't expired, and the process hasn't yet released the ticket.
 9. A new run in which no vehicle entered a zone for longer than `--max-idle`, or which had a grant of

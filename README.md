@@ -15,9 +15,10 @@ Each is reported with the seed and the log lines around it. It runs on Linux.
     # Plant a bug in the built-in controller, and see it caught.
     out/soak run --out demo --seed 42 --duration 10s --fault hasty
 
-`out/soak run --help` lists the options, and `--vehicles` may be 1 to 1,000.
-The log is run.log in the run's folder. A seed and its
-options repeat the kills, but not the timing of the processes, so a rare race may take several runs.
+`out/soak run --help` lists the options, and `--vehicles` may be 1 to 1,000. The log is run.log in the
+run's folder. A seed and its options repeat the kills, but not the timing of the processes, so a rare
+race may take several runs.
+
 Eight hours make about 200 MB of log, which takes 3 seconds and 770 MB of memory to check. With 4.7
 million grant lines, from a controller that renews four times a second, it takes 870 MB.
 
@@ -34,8 +35,8 @@ a zone, the runner logs `trouble saw no vehicle enter a zone for 60s` and ends t
 the latest entry, or else the run's beginning, until it begins to stop the children. Grants, renewals,
 restarts and notes aren't entries.
 
-A shorter standstill goes unnoticed, so a controller that hangs until its next restart, or in a run's
-last minute, can still be SAFE. Raise the limit if a sound run can go that long without an entry: with
+A shorter standstill goes unnoticed, so a controller that hangs until its next restart, or just before
+the run ends, can still be SAFE. Raise the limit if a sound run can go that long without an entry: with
 a long `--lease`, since killed vehicles keep their zones until it's over, with a long `--max-downtime`,
 with few or slow vehicles, or with programs that are slow to start.
 
@@ -48,7 +49,14 @@ violation, and otherwise INCONCLUSIVE. Only `soak run` watches for these. `soak 
 `trouble` lines that it finds.
 
 ## What a verdict leaves out
-SAFE doesn't say that anything was killed. The report's last lines count the grants and the kills.
+- A run with no kills can be SAFE. The report's last lines count the grants and the kills.
+- A violation at the very end of a cut log counts, though the lost lines might have cleared it. An entry
+  can be logged just ahead of its grant, so about 1 in 1,000 cuts of a sound log is UNSAFE, with a doubt.
+- Log lines have no numbers or checksums, so the only damage that's noticed is what the runner couldn't
+  have written. A log that has lost a whole grant line, or had a digit changed, can still be SAFE.
+- A child may end in any way after the run's last SIGTERM. Even a segmentation fault then isn't a doubt.
+- A restarted vehicle that finds itself inside a zone has to log `enter` again before its `exit`.
+  Otherwise that `exit` is a doubt.
 
 ## Your own floor, controller and vehicles
 `--floor FILE` has a line for each zone: its name, and its left, top, right and bottom edges as whole
@@ -113,9 +121,7 @@ socket: `request VEHICLE TICKET ZONE`, which gets `granted EXPIRES` or `refused`
 
 The proof begins at the lines that the checker is given, and takes their times, names and numbers as
 the parser reads them. It ends at the verdict and the findings, and not at their words. It can't see
-damage that leaves a whole log, such as a grant line that was deleted or a digit that was changed.
-And a log that's cut short can show a violation in its last moments that the lost lines would have
-cleared.
+damage that leaves a whole log.
 
 **The schedule,** for any seed and options.
 - Its steps are in order of time. They're a start of each process, a kill for each outage that the
@@ -149,6 +155,8 @@ is still on its list of processes. That the list is right, and the child has gon
   out its steps.
 - Turning the children's output into the log, stopping every child, and reading its last output. These
   are tested with real processes too.
+- That a standstill or a long grant ends the run, so that it's never SAFE. That's tested on generated
+  runs in simulation, and with real processes. Both include a runner that's suspended.
 - The built-in controller and vehicles. The controller is also soaked with vehicles that renew their
   grants, in simulation and as real processes. The real ones need python3.
 
