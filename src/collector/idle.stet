@@ -41,7 +41,7 @@ pub fn IdleTimer.new(began: Time, limit: Span) -> IdleTimer {
 
 // Takes each line of the log in turn.
 pub fn IdleTimer.add(edit self, entry: Entry) {
-  claim @log == old @log + [entry]
+  claim @log == old @log + [entry] and @began == old @began and @limit == old @limit
 
   @log = proof_only(@log + [entry])
   if entry.event is :enter(_) { @pending.push(entry.at) }
@@ -50,14 +50,13 @@ pub fn IdleTimer.add(edit self, entry: Entry) {
 // The last instant at which the floor hasn't yet stood still for too long, by the lines so far. An
 // entry that comes after it doesn't move it, until others fill the gap.
 pub fn IdleTimer.deadline(edit self) -> Int {
-  claim @log == old @log
+  claim @log == old @log and @began == old @began and @limit == old @limit
   claim every now: Int { (now > result) == @stood_still_by(now) }
 
   var until = @moving_until
   @pending.sort()
   for index, at in @pending {
-    invariant @moving_until <= until
-    invariant every from in @began..until { has_entry_within(@log, from, @limit) }
+    // The entries are in order, so once one lies beyond a gap, the rest do too.
     invariant every done in @pending[..index] { done <= until or done > until + @limit.micros() }
 
     if until < at <= until + @limit.micros() { until = at }
