@@ -141,8 +141,8 @@ and when more than `--max-idle` passed without one. That the runner gives it eve
 time and then ends the run is only tested.
 
 **A long grant.** Once a grant of more than 100 leases has been added to the log, so has a `trouble`
-entry, and other entries add none. Its words and place, that it comes once, and that it reaches the
-file and ends the run are only tested.
+entry, and this rule adds none without one. Its words and place, that it comes once, that the grant
+is kept, and that both reach the file and end the run are only tested.
 
 **The end of a run.** Unless the runner itself crashes or is killed, it doesn't finish while a child
 is still on its list of processes. That the list is right, and the child has gone, is only tested.
