@@ -1,9 +1,7 @@
 # Notes
 
 ## Open questions
-1. **Should `--duration` have an upper limit too?** Today it has none, and the whole schedule is made
-   before the run. So a slip such as `--duration 800000h` can use up the machine's memory, as too many
-   vehicles did. The owner would have to choose the limit.
+None.
 
 ## Rules that must always hold
 1. A conflict is reported exactly when two vehicles' holds overlap in time on zones that intersect,
@@ -11,8 +9,10 @@
 2. A killed vehicle holds its zones until their last renewals expire.
 3. A vehicle that was inside a zone without a grant for it is reported.
 4. Every violation comes with the log lines around it, and the seed.
-5. The same seed always gives the same kill schedule.
-6. When a run ends, however it ends, no child is left running and all that each one logged is kept.
+5. The same seed always gives the same kills and starts, at the same times, with or without pauses.
+   The same options give the same pauses.
+6. When a run ends, however it ends, no child is left frozen or running, and all that each one logged
+   is kept.
 7. A run whose logs are damaged, cut short or empty is never called safe. This covers only damage
    that the runner couldn't have written.
 8. A process holds a ticket's zone at an instant exactly when some grant of that ticket has begun and
@@ -21,6 +21,8 @@
    more than 100 leases, is never SAFE.
 10. A run that ends early for either reason leaves no child running, keeps all that they logged, and
     still reports every violation.
+11. A pause never excuses a violation or makes one up: the conflicts and trespasses are those of the
+    same log without its `pause` and `resume` lines.
 
 ## Other rules
 - The runner defines the protocol and the log's format, and has a controller and vehicles of its own
@@ -52,7 +54,24 @@
 - Vehicles are stopped before the controller, so that they can release their zones.
 - A kill is SIGKILL, and also ends whatever the child started, with no warning. One that's drawn for
   something that's already down is left out of the schedule.
-- A longer `--duration` extends a seed's schedule, and doesn't change its beginning.
+- A pause is left out of the schedule if its process is down or paused, or has another step at that
+  instant. A kill that's due during a pause, or just as it ends, goes ahead with no resume. The next
+  process can be paused once it has started, however long the last pause was meant to be.
+- A longer `--duration` extends a seed's schedule, and doesn't change its beginning. It can't be more
+  than 10,000,000 times `--kill-every` or `--pause-every`.
+- A pause is SIGSTOP and a resume is SIGCONT, to the child's process group. Only the runner logs them.
+  However a run ends, all that's paused is resumed, with its line, before any child gets SIGTERM.
+- Paused time counts toward `--max-idle`.
+- A pause lasts until its process's next `resume`, `kill` or `end` line. The process's own lines in
+  that time are checked as usual, and so are its stays and grants.
+- A `pause` of a process that's paused or killed is a doubt, and so is a `resume` of one that isn't
+  paused, or that's timed before its `pause`. Neither begins or ends a pause. One that's outside its
+  process's `start` and `end` is a doubt for that as well, like any other line.
+- A violation names the latest pause, to have begun by the time that it did, of each vehicle process
+  that it names and of the controller's processes together. Of two that began at once, that's the later
+  line. It leaves out one that had ended by the time that the earliest of its holds and stay began.
+  They go in order of beginning, then in the log's order, and the excerpt marks both ends of each.
+- "Checked" counts every `pause` line, even one that's a doubt, and mentions pauses only if there is one.
 - On a busy machine a step may be late, but it's never skipped or taken out of order. A restart waits
   until the killed process has gone.
 - A child's last line that a kill may have cut short is kept as a note, and isn't an event.
