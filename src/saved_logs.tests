@@ -3,7 +3,7 @@
 import server/scenarios { CommandResult, run_command }
 import ./main
 
-fn expect_report(log: Str, exit_code: Int, stdout: Str) {
+pub fn expect_report(log: Str, exit_code: Int, stdout: Str) {
   scenarios.run(
     main.main,
     autostart: false,

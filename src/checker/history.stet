@@ -3,6 +3,7 @@ import printf
 import records/events { Entry, Source, Time, VehicleId }
 import records/floor { Floor }
 import ./holds { Grant, Release, Request, is_held, is_released, is_same_ticket }
+import ./pauses { PauseTracker }
 import ./roster { Roster }
 import ./rules { holds_zone, is_undamaged, is_whole, log_grants, log_releases }
 import ./trespasses { Stay }
@@ -22,6 +23,8 @@ pub type History {
   pub readonly stays: List<Stay>,
   pub readonly kills: Map<Source, Mark>,
   pub readonly controller_starts: List<Mark>,
+  pub readonly vehicle_pause_lines: Int,
+  pub readonly controller_pause_lines: Int,
   pub readonly doubts: List<Doubt>,
   pub readonly line_count: Size,
   pub readonly log: ProofOnly<List<Entry>>,
@@ -48,10 +51,12 @@ pub type Reader {
   finish_line: Int? = none,
   roster: Roster = Roster.new(),
   whereabouts: Whereabouts = Whereabouts.new(),
+  pauses: PauseTracker = PauseTracker.new(),
   // The entries on the lines that could be read.
   pub readonly log: ProofOnly<List<Entry>> = proof_only([]),
 }
-  claim @roster.log == @log and @whereabouts.log == @log and @log.size <= @line_count
+  claim @roster.log == @log and @whereabouts.log == @log and @pauses.log == @log
+  claim @log.size <= @line_count
   claim every grant in @grants { @floor.has(grant.request.zone) }
   claim every request: Request {
     every time: Int {
@@ -128,6 +133,10 @@ fn Reader.add(edit self, entry: Entry) {
     @doubts.push(Doubt { reason: "{source} {problem.text}", line })
   }
 
+  if @pauses.add(entry, line) is some(problem) {
+    @doubts.push(Doubt { reason: "{source} {problem.text}", line })
+  }
+
   match event {
     :grant(holder, ticket, zone, expires) =>
       @grants.push(Grant { request: Request { holder, ticket, zone }, at, expires, line })
@@ -148,7 +157,7 @@ fn Reader.add(edit self, entry: Entry) {
     :trouble(what) =>
       @doubts.push(Doubt { reason: "{source} {printf.replace_control_chars(what)}", line })
     :finish => if @finish_line is none { @finish_line = line }
-    :enter(_) | :exit(_) | :kill | :end(_) | :note(_) => {}
+    :enter(_) | :exit(_) | :kill | :pause | :resume | :end(_) | :note(_) => {}
   }
 }
 
@@ -194,6 +203,8 @@ pub fn Reader.close(take self) -> History {
     stays,
     kills,
     controller_starts: @controller_starts,
+    vehicle_pause_lines: @pauses.vehicle_lines,
+    controller_pause_lines: @pauses.controller_lines,
     doubts,
     line_count: @line_count,
     log: @log,

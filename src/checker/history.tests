@@ -115,3 +115,40 @@ test "a run in which nothing moved is in doubt" {
   expect reasons(read_run("5 v1.1 note idle"))
     == ["no vehicle entered a zone, so nothing was tried"]
 }
+
+test "a pause of what isn't running, or a resume of what isn't paused, is a doubt at that line" {
+  (lines, reason) = each(
+    ("20 v2.1 note a\n21 v2.1 pause\n22 v2.1 pause", "was paused when it wasn't running"),
+    ("20 v2.1 note a\n21 v2.1 kill\n22 v2.1 pause", "was paused when it wasn't running"),
+    ("20 v2.1 pause\n21 v2.1 kill\n22 v2.1 pause", "was paused when it wasn't running"),
+    ("20 v2.1 note a\n21 v1.1 pause\n22 v2.1 resume", "was resumed when it wasn't paused"),
+    ("20 v2.1 pause\n21 v2.1 resume\n22 v2.1 resume", "was resumed when it wasn't paused"),
+    ("20 v2.1 pause\n21 v2.1 kill\n22 v2.1 resume", "was resumed when it wasn't paused"),
+    ("20 v2.1 note a\n22 v2.1 pause\n21 v2.1 resume", "was resumed when it wasn't paused"),
+  )
+  process = each("v2.1", "controller.2")
+  life = "15 v2.1 start\n{lines}\n30 v2.1 end gone".replace("v2.1", process)
+  expect read_run("10 v1.1 enter dock\n{life}").doubts
+    == [Doubt { reason: "{process} {reason}", line: 7 }]
+}
+
+test "such a line neither begins nor ends a pause" {
+  (lines, doubted) = each(
+    ("20 v1.1 pause\n21 v1.1 pause\n22 v1.1 resume\n23 v1.1 resume", [5, 7]),
+    ("20 v1.1 kill\n21 v1.1 pause\n22 v1.1 resume", [5, 6]),
+  )
+  expect read_run("10 v1.1 enter dock\n{lines}").doubts.filter_map(doubt => doubt.line) == doubted
+}
+
+test "a pause ends at its process's end" {
+  lines = "10 v1.1 enter dock\n20 v2.1 start\n25 v2.1 pause\n30 v2.1 end gone"
+  expect reasons(read_run(lines)).is_empty()
+  expect reasons(read_run("{lines}\n40 v2.1 resume"))
+    == ["v2.1 has a line after its end", "v2.1 was resumed when it wasn't paused"]
+}
+
+test "a frozen vehicle stays where it is, and its own lines still count" {
+  expect stays("10 v1.1 enter dock\n20 v1.1 pause\n30 v1.1 resume\n40 v1.1 exit dock") == [(10, 40)]
+  expect stays("10 v1.1 enter dock\n20 v1.1 pause\n30 v1.1 kill") == [(10, 30)]
+  expect stays("10 v1.1 pause\n20 v1.1 enter dock\n30 v1.1 exit dock\n40 v1.1 resume") == [(20, 30)]
+}

@@ -2,6 +2,7 @@
 import records/events { Entry, VehicleId }
 import records/floor { Floor, Zone }
 import ./holds { Request, is_same_ticket }
+import ./pauses { is_possible_pause_or_resume }
 import ./roster { has_ended, has_every_end, is_within_life }
 import ./whereabouts { is_inside, is_possible_move }
 
@@ -74,6 +75,7 @@ spec fn can_follow(log: [Entry], next: Entry) -> Bool {
     and (every entry in log { entry.event != :finish })
     and is_within_life(log, next)
     and is_possible_move(log, next)
+    and is_possible_pause_or_resume(log, next)
 }
 
 pub spec fn is_undamaged(log: [Entry]) -> Bool {

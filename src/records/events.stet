@@ -24,6 +24,8 @@ pub type Event =
   | begin(seed: u64, options: Text)
   | start
   | kill
+  | pause
+  | resume
   | end(Text)      // The process is gone, and all of its output has been read.
   | trouble(Text)  // The log can't be relied on.
   | finish
@@ -72,6 +74,8 @@ spec fn keyword(event: Event) -> Str {
     :begin(_, _) => "begin"
     :start => "start"
     :kill => "kill"
+    :pause => "pause"
+    :resume => "resume"
     :end(_) => "end"
     :trouble(_) => "trouble"
     :finish => "finish"
@@ -119,6 +123,8 @@ fn parse_event(text: Str, source: Source, floor: Floor) -> Event? {
     (:runner, "finish", none) => :finish
     (:controller(_) | :vehicle(_), "start", none) => :start
     (:controller(_) | :vehicle(_), "kill", none) => :kill
+    (:controller(_) | :vehicle(_), "pause", none) => :pause
+    (:controller(_) | :vehicle(_), "resume", none) => :resume
     (:controller(_) | :vehicle(_), "end", some(how)) => :end(how)
     (_, "trouble", some(what)) => :trouble(what)
     else => parse_child_event(text, source, floor)
@@ -149,6 +155,8 @@ pub fn Event.text(self, floor: Floor) -> Text {
     :begin(seed, options) => "begin {seed} {one_line(options)}"
     :start => "start"
     :kill => "kill"
+    :pause => "pause"
+    :resume => "resume"
     :end(how) => "end {one_line(how)}"
     :trouble(what) => "trouble {one_line(what)}"
     :finish => "finish"

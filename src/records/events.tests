@@ -12,6 +12,8 @@ test "each kind of line reads back as it was written" {
     "6 v7.2 release 15 ramp",
     "7 v7.2 note  two  spaces",
     "7 v7.2 note ",
+    "7 v7.2 pause",
+    "7 controller.1 resume",
     "8 v7.2 kill",
     "9 v7.2 end killed by signal 9",
     "10 runner trouble stopped early",
@@ -40,6 +42,8 @@ test "a line that isn't an event of its source is refused" {
     "4 controller.1 grant v7.2 15 ramp",
     "4 controller.1 release 15 ramp",
     "4 runner kill",
+    "4 runner pause",
+    "4 v7.2 resume now",
   )
   expect parse(line, docks()) is none
 }
@@ -47,6 +51,11 @@ test "a line that isn't an event of its source is refused" {
 test "a child can't log what only the runner may" {
   text = each("start", "kill", "end exit code 0", "trouble none", "finish", "begin 1 x")
   expect parse_child_event(text, :controller(1), docks()) is none
+}
+
+test "nor can it log a pause or a resume" {
+  source: Source = each(:controller(1), :vehicle(VehicleId { number: 7, life: 2 }))
+  expect parse_child_event(each("pause", "resume"), source, docks()) is none
 }
 
 test "a note is one line, whatever it holds" (text: Text) {

@@ -1,0 +1,78 @@
+// Follows the processes as they're frozen and thawed. No hold or stay depends on this.
+import records/events { Entry, Source, Time }
+import ./whereabouts { Mark }
+
+pub table Problem | text: Str {
+  not_running     | "was paused when it wasn't running"
+  not_paused      | "was resumed when it wasn't paused"
+}
+
+spec fn was_killed(log: [Entry], source: Source) -> Bool {
+  any entry in log { entry.source == source and entry.event is :kill }
+}
+
+// When the process's pause began, if it's in one.
+spec fn paused_since(log: [Entry], source: Source) -> Time? {
+  last = log.last() else return none
+  earlier = log[..log.size - 1]
+  since = paused_since(earlier, source)
+  if last.source != source { return since }
+  match last.event {
+    :pause => if since is none and not was_killed(earlier, source) { last.at } else { since }
+    :resume => if since is some(from) and from <= last.at { none } else { since }
+    :kill | :end(_) => none
+    else => since
+  }
+}
+
+// The rule: a process is paused only if it's neither paused nor killed, and resumed only if it was
+// paused by then.
+pub spec fn is_possible_pause_or_resume(log: [Entry], next: Entry) -> Bool {
+  match next.event {
+    :pause => paused_since(log, next.source) is none and not was_killed(log, next.source)
+    :resume => paused_since(log, next.source) is some(from) and from <= next.at
+    else => true
+  }
+}
+
+pub type PauseTracker {
+  // How many `pause` lines there are, including those that are doubts.
+  pub readonly vehicle_lines: Int = 0,
+  pub readonly controller_lines: Int = 0,
+  paused: Map<Source, Mark> = Map(),
+  killed: Set<Source> = Set(),
+  pub readonly log: ProofOnly<List<Entry>> = proof_only([]),
+}
+  claim every source: Source { @paused.get(source)?.at == paused_since(@log, source) }
+  claim every source: Source { @killed.has(source) == was_killed(@log, source) }
+
+pub fn PauseTracker.new() -> PauseTracker {
+  claim result.log.is_empty()
+
+  PauseTracker {}
+}
+
+// Takes each entry of the log in turn, and returns what's wrong with it, if anything.
+pub fn PauseTracker.add(edit self, entry: Entry, line: Int) -> Problem? {
+  claim @log == old @log + [entry]
+  claim (result is none) == is_possible_pause_or_resume(old @log, entry)
+
+  @log = proof_only(@log + [entry])
+  Entry { at, source, event } = entry
+  match event {
+    :pause => {
+      if source is :vehicle(_) { @vehicle_lines += 1 } else { @controller_lines += 1 }
+      if @paused.has(source) or @killed.has(source) { return :not_running }
+      @paused[source] = Mark { at, line }
+    }
+    :resume => {
+      from = @paused.get(source) else return :not_paused
+      if at < from.at { return :not_paused }
+    }
+    :kill => @killed.add(source)
+    else => {}
+  }
+
+  if event is :resume | :kill | :end(_) { @paused.swap_remove(source) }
+  none
+}
