@@ -1,5 +1,5 @@
 // Puts a history's violations and doubts into words.
-import records/events { Time }
+import records/events { Time, VehicleId }
 import ./conflicts { Conflict }
 import ./history { Doubt, History }
 import ./holds { Hold }
@@ -108,6 +108,22 @@ fn Describer.add_hold(self, edit finding: Finding, hold: Hold) {
   }
 }
 
+fn Describer.add_pauses(self, edit finding: Finding, vehicles: [VehicleId], since: Time, at: Time) {
+  claim finding.kind == old finding.kind
+  claim every line in old finding.lines { finding.lines.has(line) }
+
+  for pause in @history.pauses.leading_up_to(vehicles, since, at) {
+    finding.text.add("\n  {pause.source} was paused from {@time(pause.from.at)} ")
+    finding.lines.push(pause.from.line)
+    if pause.to is some(end) {
+      finding.text.add("to {@time(end.at)}.")
+      finding.lines.push(end.line)
+    } else {
+      finding.text.add("on.")
+    }
+  }
+}
+
 fn Describer.conflict(self, conflict: Conflict) -> Finding {
   claim shows_conflict(result, conflict)
 
@@ -125,6 +141,7 @@ fn Describer.conflict(self, conflict: Conflict) -> Finding {
     finding.lines.push(start.line)
   }
 
+  @add_pauses(edit finding, [first.holder, second.holder], first.from, conflict.from())
   finding
 }
 
@@ -136,6 +153,14 @@ fn Describer.trespass(self, trespass: Trespass, latest: Hold?) -> Finding {
   text = "{stay.vehicle} was inside {zone} without a grant at {@time(at)}"
   var finding = Finding { kind: :trespass, text, lines: [stay.enter_line, stay.last_line] }
   finding.text.add("\n  It was inside from {@time(stay.from)} to {@time(stay.to)}.")
-  if latest is some(hold) { @add_hold(edit finding, hold) }
+  if latest is some(hold) {
+    @add_hold(edit finding, hold)
+
+    // The hold may be that of another of the vehicle's processes.
+    @add_pauses(edit finding, [stay.vehicle, hold.holder], min(stay.from, hold.from), at)
+  } else {
+    @add_pauses(edit finding, [stay.vehicle], stay.from, at)
+  }
+
   finding
 }

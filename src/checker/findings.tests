@@ -118,3 +118,90 @@ test "holds that begin at the same time are reported in the log's order" {
       .map(finding => finding.lines)
     == [[2, 3]]
 }
+
+// What the log's one violation says of pauses, with the times in microseconds since the run began.
+fn named_pauses(log: Str) -> List<Text> {
+  [finding] = violations(log) else panic("expected one")
+  finding.text.lines()
+    .filter(line => line.contains(" was paused "))
+    .map(line => line.trim().replace(" was paused", "").replace("0.000", "").replace("s", ""))
+}
+
+// The first hold begins at 200, and the conflict at 500.
+const conflict_at_500 = """
+  1000200 controller.1 grant v1.1 1 dock 1000900
+  1000500 controller.1 grant v2.1 1 ramp 1000900
+  """
+
+test "a pause is named if it began by the violation's start, and outlasted its first hold's" {
+  (from, to, is_named) =
+    each((100, 200, false), (100, 201, true), (500, 600, true), (501, 600, false))
+  process = each("v1.1", "v2.1", "controller.1")
+  ending = each("resume", "kill", "end gone")
+  lines = "1000{from} {process} pause\n1000{to} {process} {ending}"
+  expect named_pauses("{conflict_at_500}\n{lines}")
+    == if is_named { ["{process} from {from} to {to}."] } else { List<Text>() }
+}
+
+test "only the controller's latest pause is named, whichever process had it" {
+  expect named_pauses("""
+    {conflict_at_500}
+    1000400 controller.2 pause
+    1000300 controller.3 pause
+    1000250 controller.1 pause
+    1000450 controller.2 resume
+    1000300 v3.1 pause
+    1000300 v1.2 pause
+    """)
+    == ["controller.2 from 400 to 450."]
+}
+
+test "pauses are named in order of beginning, and then in the log's order" {
+  (a, b) = each(("v1.1", "controller.1"), ("controller.1", "v1.1"))
+  lines = "1000400 {a} pause\n1000400 {b} pause\n1000300 v2.1 pause"
+  expect named_pauses("{conflict_at_500}\n{lines}")
+    == ["v2.1 from 300 on.", "{a} from 400 on.", "{b} from 400 on."]
+}
+
+test "a pause that's a doubt isn't named, and doesn't move the one that is" {
+  expect named_pauses("""
+    {conflict_at_500}
+    1000300 v1.1 pause
+    1000310 v2.1 kill
+    1000320 v2.1 pause
+    1000330 v1.1 pause
+    1000340 v1.1 resume
+    1000350 v1.1 resume
+    """)
+    == ["v1.1 from 300 to 340."]
+}
+
+test "a trespass on an earlier process's hold names the pauses of both processes" {
+  expect named_pauses("""
+    1000100 controller.1 grant v1.1 1 dock 1000500
+    1000200 v1.1 pause
+    1000250 v1.1 kill
+    1000300 v1.2 enter dock
+    1000400 v1.2 pause
+    1000600 v1.2 resume
+    1000700 v1.2 exit dock
+    """)
+    == ["v1.1 from 200 to 250.", "v1.2 from 400 to 600."]
+}
+
+test "a trespass with no hold names a pause only if it outlasted the entry" {
+  (to, named) = each((300, List<Text>()), (301, ["v1.1 from 200 to 301."]))
+  expect named_pauses("1000200 v1.1 pause\n1000300 v1.1 enter dock\n1000{to} v1.1 resume") == named
+}
+
+test "a stay that began before its hold counts as the earliest" {
+  expect named_pauses("""
+    1000100 controller.1 grant v1.1 1 dock 1000400
+    1000200 v1.1 enter dock
+    1000210 v1.1 pause
+    1000220 v1.1 resume
+    1000300 controller.1 grant v1.1 2 dock 1000500
+    1000600 v1.1 exit dock
+    """)
+    == ["v1.1 from 210 to 220."]
+}

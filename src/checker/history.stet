@@ -3,7 +3,7 @@ import printf
 import records/events { Entry, Source, Time, VehicleId }
 import records/floor { Floor }
 import ./holds { Grant, Release, Request, is_held, is_released, is_same_ticket }
-import ./pauses { PauseTracker }
+import ./pauses { PauseTracker, Pauses }
 import ./roster { Roster }
 import ./rules { holds_zone, is_undamaged, is_whole, log_grants, log_releases }
 import ./trespasses { Stay }
@@ -23,6 +23,7 @@ pub type History {
   pub readonly stays: List<Stay>,
   pub readonly kills: Map<Source, Mark>,
   pub readonly controller_starts: List<Mark>,
+  pub readonly pauses: Pauses,
   pub readonly vehicle_pause_lines: Int,
   pub readonly controller_pause_lines: Int,
   pub readonly doubts: List<Doubt>,
@@ -205,6 +206,7 @@ pub fn Reader.close(take self) -> History {
     controller_starts: @controller_starts,
     vehicle_pause_lines: @pauses.vehicle_lines,
     controller_pause_lines: @pauses.controller_lines,
+    pauses: (take @pauses).into_pauses(),
     doubts,
     line_count: @line_count,
     log: @log,

@@ -1,6 +1,9 @@
 // Follows the processes as they're frozen and thawed. No hold or stay depends on this.
-import records/events { Entry, Source, Time }
+import records/events { Entry, Source, Time, VehicleId }
 import ./whereabouts { Mark }
+
+// `to` is none if the log never ends the pause.
+pub data Pause { source: Source, from: Mark, to: Mark? }
 
 pub table Problem | text: Str {
   not_running     | "was paused when it wasn't running"
@@ -41,6 +44,7 @@ pub type PauseTracker {
   pub readonly controller_lines: Int = 0,
   paused: Map<Source, Mark> = Map(),
   killed: Set<Source> = Set(),
+  ended: List<Pause> = [],
   pub readonly log: ProofOnly<List<Entry>> = proof_only([]),
 }
   claim every source: Source { @paused.get(source)?.at == paused_since(@log, source) }
@@ -73,6 +77,57 @@ pub fn PauseTracker.add(edit self, entry: Entry, line: Int) -> Problem? {
     else => {}
   }
 
-  if event is :resume | :kill | :end(_) { @paused.swap_remove(source) }
+  if event is :resume | :kill | :end(_) and @paused.swap_remove(source) is some(from) {
+    @ended.push(Pause { source, from, to: Mark { at, line } })
+  }
+
   none
+}
+
+// Call this after the last line.
+pub fn PauseTracker.into_pauses(take self) -> Pauses {
+  PauseTracker { paused, ended, .. } = take self
+  var all = ended
+  for source, from in paused { all.push(Pause { source, from, to: none }) }
+  all.sort_by(pause => pause.key())
+  Pauses { all }
+}
+
+// A log's pauses, ready to be looked up.
+pub type Pauses { all: List<Pause> }
+  claim @all.sorted((a, b) => a.key() < b.key())
+
+// Each vehicle process is a group of its own, and the controller's processes are one together.
+fn group_of(source: Source) -> (Bool, Int, Int) {
+  if source is :vehicle(id) { (true, id.number, id.life) } else { (false, 0, 0) }
+}
+
+fn Pause.key(self) -> ((Bool, Int, Int), Int, Int) { (group_of(@source), @from.at, @from.line) }
+
+// The group's last pause to begin by `time`.
+fn Pauses.latest(self, group: (Bool, Int, Int), time: Time) -> Pause? {
+  claim if result is some(pause) {
+    @all.has(pause) and group_of(pause.source) == group and pause.from.at <= time
+  }
+
+  claim every other in @all {
+    if group_of(other.source) == group and other.from.at <= time {
+      result is some(pause) and other.key() <= pause.key()
+    }
+  }
+
+  index = @all.partition_point(each => (group_of(each.source), each.from.at) <= (group, time))
+  pause = try @all.get(index - 1)
+  if group_of(pause.source) == group { pause } else { none }
+}
+
+// The pauses that led up to a violation of these vehicles' at `time`, in order of beginning.
+// `since` is when the earliest of its holds and stay began.
+pub fn Pauses.leading_up_to(self, vehicles: [VehicleId], since: Time, time: Time) -> List<Pause> {
+  var groups: List<(Bool, Int, Int)> = [group_of(:controller(1))]
+  for vehicle in vehicles { groups.push_unique(group_of(:vehicle(vehicle))) }
+  groups
+    .filter_map(group => @latest(group, time))
+    .filter(pause => pause.to is not some(end) or end.at > since)
+    .sorted_by(pause => (pause.from.at, pause.from.line))
 }

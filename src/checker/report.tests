@@ -15,6 +15,7 @@ type Step =
   | release(vehicle: Number, ticket: Number, place: Place)
   | move(vehicle: Number, place: Place)  // It enters, or exits if it's inside.
   | restart(vehicle: Number)
+  | freeze(vehicle: Number?)  // It, or else the controller, is paused, or resumed if it's paused.
 
 data Ticket { vehicle: Int, life: Int, number: Int, place: Place }
 
@@ -31,6 +32,7 @@ type Model {
   released: Set<Ticket> = Set(),
   inside: Set<(Int, Place)> = Set(),
   just_entered: Set<(Int, Place)> = Set(),
+  paused: Set<Text> = Set(),
   has_entry: Bool = false,
   has_conflict: Bool = false,
   has_trespass: Bool = false,
@@ -86,6 +88,11 @@ fn Model.apply(edit self, step: Step) {
       @lives[vehicle - 1] += 1
       @log("{@name(vehicle)} start")
     }
+    :freeze(vehicle) => {
+      process = if vehicle is some(number) { @name(number) } else { "controller.1" }
+      @log("{process} {if @paused.has(process) { "resume" } else { "pause" }}")
+      if @paused.has(process) { @paused.swap_remove(process) } else { @paused.add(process) }
+    }
   }
 }
 
@@ -136,6 +143,34 @@ fn expect_agreement(steps: [Step]) -> Verdict {
 }
 
 test "a report agrees with the model" (steps: List<Step>) { _ = expect_agreement(steps) }
+
+// A report's conflicts and trespasses, without their excerpts or what they say of pauses.
+fn violations_in(lines: [Text]) -> List<Text> {
+  report_on(lines).1
+    .lines()
+    .filter(line => {
+      line.words().first() is some("CONFLICT" | "TRESPASS" | "It" | "The")
+        or line.contains(" held ")
+    })
+    .map(line => copy line)
+}
+
+type Stray = pause | resume
+
+test "pause and resume lines change no violation, even where they make no sense" (
+  steps: List<Step>,
+  strays: List<(Size, Stray)>,
+) {
+  plain = play(steps.filter(step => step is not :freeze(_))).lines
+  var lines = play(steps).lines
+  for (place, stray) in strays {
+    near = lines[1 + place / 7 % (lines.size - 2)].words().list()
+    line = "{near[0]} {near[1]} {stray.name}"
+    lines.insert(place % (lines.size + 1), line)
+  }
+
+  expect violations_in(lines) == violations_in(plain)
+}
 
 // v1 renews its grant and is killed in the dock, and v2 takes the ramp just as that runs out.
 const close_call: List<Step> = [
