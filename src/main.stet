@@ -22,6 +22,9 @@ type Command =
   | controller(ControllerOptions)  // be the built-in controller (a run starts this)
   | vehicle(VehicleOptions)        // be a built-in vehicle (a run starts these)
 
+// The whole schedule is made before the run, so it has to fit in memory.
+const max_intervals = 10_000_000
+
 data RunOptions {
   out: cli.File?,                 // a new or empty folder for the log
   dry_run: Bool,                  // print the kill schedule, and start nothing
@@ -40,7 +43,9 @@ data RunOptions {
 }
   where fault is not some(planted)
       or (if planted.is_in_vehicle() { vehicle } else { controller }) is none,
-    "that --fault is in a built-in program which this run replaces"
+    "that --fault is in a built-in program which this run replaces",
+    duration <= kill_every * max_intervals,
+    "--duration can't be more than 10,000,000 times --kill-every"
 
 data ControllerOptions {
   floor: cli.File,

@@ -216,3 +216,13 @@ test "1,000 vehicles are allowed" with scenarios {
     expect result.exit_code == 0 and result.stdout.contains("\n0.000s start v1000\n")
   })
 }
+
+test "a duration of over 10,000,000 kills is refused, before a folder is made" with scenarios {
+  options = each("--dry-run", "--out out")
+  times = each("--duration 800000h", "--duration 10000000001us --kill-every 1ms")
+  with_soak(() => {
+    result = run_command("run {options} --seed 42 {times}")
+    expect result.exit_code == 2 and result.stdout == "" and result.stderr.contains("--duration")
+    expect not main_host().run_function(() => io.exists("out")) and Exec.calls.is_empty()
+  })
+}
