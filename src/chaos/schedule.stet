@@ -1,5 +1,5 @@
-// Decides from a seed who is killed and restarted, and when. The whole schedule is made before the
-// run, so nothing that happens in the run can change it.
+// Decides from a seed who is killed, restarted, paused and resumed, and when. The whole schedule is
+// made before the run, so nothing that happens in the run can change it.
 pub module
 
 import random
@@ -16,6 +16,12 @@ pub data Plan {
   kill_every: Span,  // This is an average.
   max_downtime: Span,
   controller_share: Percent,
+  pausing: Pausing? = none,
+}
+
+pub data Pausing {
+  pause_every: Span,  // This is an average too.
+  max_pause: Span,
 }
 
 pub type Action = start | kill
@@ -23,6 +29,7 @@ pub type Action = start | kill
 // Times here count from the start of the run.
 pub data Step { at: Duration, action: Action, target: Target }
 data Outage { target: Target, from: Duration, to: Duration }
+data Pause { target: Target, from: Duration, to: Duration, ends_in_kill: Bool }
 
 pub Target is Shown {
   fn text(self) -> Text {
@@ -82,6 +89,46 @@ fn outages(plan: Plan) -> List<Outage> uses nothing {
     if down_until.get(target) is some(time) and now <= time { continue }
     down_until[target] = to
     found.push(Outage { target, from: now, to })
+  }
+}
+
+fn Target.number(self) -> Int {
+  if self is :vehicle(number) { number } else { 0 }
+}
+
+fn Outage.key(self) -> (Int, Duration) { (@target.number(), @to) }
+
+// The outage that the target is in at `time`, or else its next one.
+fn next_outage(sorted: [Outage], target: Target, time: Duration) -> Outage? {
+  outage = try sorted.get(sorted.partition_point(each => each.key() < (target.number(), time)))
+  if outage.target == target { outage } else { none }
+}
+
+// The kills are drawn from a seed's stream 0, and each built-in vehicle has that of its number.
+const pause_stream = -1
+
+// Pauses give way to the kills and restarts. As with those, the order of the draws mustn't change.
+fn pauses(plan: Plan) -> List<Pause> uses nothing {
+  pausing = plan.pausing else return []
+  down = outages(plan).sorted_by(outage => outage.key())
+  var rng = random.stream(plan.seed, pause_stream), found = List<Pause>(), now = 0s
+  var paused_until = Map<Target, Duration>()
+  loop {
+    now += draw_time(edit rng, pausing.pause_every * 2 - 1ms)
+    if now >= plan.duration { return found }
+
+    target = draw_target(edit rng, plan)
+    to = now + draw_time(edit rng, pausing.max_pause)
+    if paused_until.get(target) is some(time) and now <= time { continue }
+
+    var pause = Pause { target, from: now, to, ends_in_kill: false }
+    if next_outage(down, target, now) is some(outage) and outage.from <= to {
+      if outage.from <= now { continue }
+      pause = Pause { ..pause, to: outage.from, ends_in_kill: true }
+    }
+
+    paused_until[target] = pause.to
+    found.push(pause)
   }
 }
 

@@ -74,3 +74,79 @@ test "starts and kills alternate, and a restart is never late, even at a frantic
   expect last.size == 3
   expect last.all((_, step) => step.action == :start or step.at + 4ms >= plan.duration)
 }
+
+const freezing = Plan { ..usual, pausing: Pausing { pause_every: 1s, max_pause: 1s } }
+
+test "an hour pauses every vehicle, and sometimes the controller, but only if that's asked for" {
+  all = pauses(freezing)
+  expect 3300 <= all.size <= 3600
+  expect 120 <= all.count(pause => pause.target == :controller) <= 210
+  expect Set.of(all.map(pause => pause.target)).size == 37
+  expect pauses(usual).is_empty()
+}
+
+test "the controller's share aims the pauses too" {
+  expect pauses(Plan { ..freezing, controller_share: 0 }).all(each => each.target != :controller)
+  expect pauses(Plan { ..freezing, controller_share: 100 }).all(each => each.target == :controller)
+}
+
+// Steps often fall on the same millisecond here, and many pauses are cut short by kills.
+fn frantic(seed: u64) -> Plan {
+  Plan {
+    seed,
+    vehicles: 2,
+    duration: 200ms,
+    kill_every: 4ms,
+    max_downtime: 3ms,
+    controller_share: 30,
+    pausing: Pausing { pause_every: 2ms, max_pause: 9ms },
+  }
+}
+
+// A slow model of `pauses`, which makes the same draws and then goes through the run a millisecond
+// at a time. A pause that the run doesn't end is given the time that was drawn for it.
+fn model_pauses(plan: Plan) -> List<Pause> {
+  pausing = plan.pausing else return []
+  var rng = random.stream(plan.seed, -1), wanted = Map<Duration, Pause>(), from = 0s
+  while from < plan.duration {
+    from += 1ms * (1 + rng.below(2 * pausing.pause_every.ms() - 1))
+    target = draw_target(edit rng, plan)
+    to = from + 1ms * (1 + rng.below(pausing.max_pause.ms()))
+    wanted[from] = Pause { target, from, to, ends_in_kill: false }
+  }
+
+  others = steps(Plan { ..plan, pausing: none })
+  var found = List<Pause>(), running = Set<Target>()
+  for ms in 0..plan.duration.ms() {
+    now = 1ms * ms
+    due = others.filter(step => step.at == now)
+    if wanted.get(now) is some(pause)
+        and running.has(pause.target)
+        and due.all(step => step.target != pause.target) {
+      found.push(pause)
+      running.swap_remove(pause.target)
+    }
+
+    for edit pause in found {
+      if pause.to >= now and due.has(Step { at: now, action: :kill, target: pause.target }) {
+        pause = Pause { ..pause, to: now, ends_in_kill: true }
+      }
+
+      if pause.to == now { running.add(pause.target) }
+    }
+
+    for step in due {
+      if step.action == :start {
+        running.add(step.target)
+      } else {
+        running.swap_remove(step.target)
+      }
+    }
+  }
+
+  found
+}
+
+test "the pauses are those of a slow model" (seed: u64) {
+  expect pauses(frantic(seed)) == model_pauses(frantic(seed))
+}
