@@ -5,7 +5,7 @@ import shlex
 import sockets
 import streams { LineReader, LineTooLong }
 import system
-import chaos/schedule { Percent, Plan, Span, VehicleCount }
+import chaos/schedule { Pausing, Percent, Plan, Span, VehicleCount }
 import checker/report
 import collector/soak
 import records/events { VehicleId }
@@ -15,7 +15,7 @@ import simulator/faults { Fault }
 import simulator/vehicle
 import ./launch { Launcher }
 
-// Soak-tests a zone controller, by killing it and its vehicles at random and checking their logs.
+// Soak-tests a zone controller, by killing and freezing it and its vehicles at random.
 type Command =
   | run(RunOptions)                // run a soak, and check its log
   | check(folder: cli.File)        // check the log of an earlier run
@@ -27,15 +27,17 @@ const max_intervals = 10_000_000
 
 data RunOptions {
   out: cli.File?,                 // a new or empty folder for the log
-  dry_run: Bool,                  // print the kill schedule, and start nothing
-  seed: u64?,                     // chooses the kill schedule (by default, a new one)
+  dry_run: Bool,                  // print the schedule, and start nothing
+  seed: u64?,                     // chooses the schedule (by default, a new one)
   vehicles: VehicleCount = 36,    // how many vehicles to run
   duration: Span = 1h,            // how long to run
   kill_every: Span = 1s,          // the average time between kills
   max_downtime: Span = 2s,        // the longest wait before a restart
-  controller_share: Percent = 5,  // the percentage of kills that are aimed at the controller
+  controller_share: Percent = 5,  // the percentage of kills and pauses aimed at the controller
   lease: Span = 5s,               // how long a grant should last
   max_idle: Span = 60s,           // end the run if no vehicle enters a zone for longer than this
+  pause_every: Span?,             // the average time between pauses (by default, there are none)
+  max_pause: Span?,               // the longest pause (by default, 1s)
   floor: cli.File?,               // the zones (by default, a grid of lanes and crossings)
   controller: cli.Setting?,       // the controller to run, in place of the built-in one
   vehicle: cli.Setting?,          // the vehicle to run, in place of the built-in one
@@ -45,7 +47,10 @@ data RunOptions {
       or (if planted.is_in_vehicle() { vehicle } else { controller }) is none,
     "that --fault is in a built-in program which this run replaces",
     duration <= kill_every * max_intervals,
-    "--duration can't be more than 10,000,000 times --kill-every"
+    "--duration can't be more than 10,000,000 times --kill-every",
+    pause_every is not some(interval) or duration <= interval * max_intervals,
+    "--duration can't be more than 10,000,000 times --pause-every",
+    max_pause is none or pause_every is not none, "--max-pause needs --pause-every"
 
 data ControllerOptions {
   floor: cli.File,
@@ -117,6 +122,10 @@ fn check(folder: Path) -> u8 {
   exit_code
 }
 
+fn RunOptions.pausing(self) -> Pausing? {
+  Pausing { pause_every: try @pause_every, max_pause: @max_pause else 1s }
+}
+
 fn RunOptions.plan(self) -> Plan {
   Plan {
     seed: @seed else u64(Random.below(1_000_000_000)),
@@ -125,6 +134,7 @@ fn RunOptions.plan(self) -> Plan {
     kill_every: @kill_every,
     max_downtime: @max_downtime,
     controller_share: @controller_share,
+    pausing: @pausing(),
   }
 }
 
@@ -135,6 +145,10 @@ fn RunOptions.text(self) -> Text {
     " --max-downtime {@max_downtime} --controller-share {@controller_share} --lease {@lease}"
   )
   text.add(" --max-idle {@max_idle}")
+  if @pausing() is some(pausing) {
+    text.add(" --pause-every {pausing.pause_every} --max-pause {pausing.max_pause}")
+  }
+
   if @floor is some(file) { text.add(" --floor {shlex.quote(file.text())}") }
   if @controller is some(program) { text.add(" --controller {shlex.quote(program.text())}") }
   if @vehicle is some(program) { text.add(" --vehicle {shlex.quote(program.text())}") }

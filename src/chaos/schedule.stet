@@ -24,7 +24,7 @@ pub data Pausing {
   max_pause: Span,
 }
 
-pub type Action = start | kill
+pub type Action = start | kill | pause | resume
 
 // Times here count from the start of the run.
 pub data Step { at: Duration, action: Action, target: Target }
@@ -202,6 +202,14 @@ pub fn steps(plan: Plan) -> List<Step> uses nothing {
     Outage { target, from, to } = outage
     all.push(Step { at: from, action: :kill, target })
     if to < plan.duration { all.push(Step { at: to, action: :start, target }) }
+  }
+
+  for pause in pauses(plan) {
+    Pause { target, from, to, ends_in_kill } = pause
+    all.push(Step { at: from, action: :pause, target })
+    if to < plan.duration and not ends_in_kill {
+      all.push(Step { at: to, action: :resume, target })
+    }
   }
 
   all.sort_by(step => step.at)

@@ -150,3 +150,56 @@ fn model_pauses(plan: Plan) -> List<Pause> {
 test "the pauses are those of a slow model" (seed: u64) {
   expect pauses(frantic(seed)) == model_pauses(frantic(seed))
 }
+
+test "a seed always gives the same pauses" {
+  plan = Plan { ..freezing, vehicles: 3, duration: 6s, controller_share: 25 }
+  expect steps(plan)[4..].map(step => "{step}") == [
+    "0.168s kill v3",
+    "0.490s pause v1",
+    "0.576s resume v1",
+    "1.216s pause v2",
+    "1.413s resume v2",
+    "2.018s start v3",
+    "2.151s kill v3",
+    "2.225s pause controller",
+    "2.270s resume controller",
+    "2.629s pause controller",
+    "3.552s resume controller",
+    "3.701s pause controller",
+    "3.852s start v3",
+    "4.093s resume controller",
+    "5.275s kill v3",
+    "5.577s pause v1",
+    "5.967s resume v1",
+  ]
+}
+
+test "pauses leave the kills and starts as they were" (seed: u64) {
+  plan = frantic(seed)
+  expect steps(plan).filter(step => step.action is :start | :kill)
+    == steps(Plan { ..plan, pausing: none })
+}
+
+test "a shorter run with pauses is the beginning of a longer one" (seed: u64, cut: u8) {
+  duration = 1ms * (1 + Int(cut))
+  expect steps(Plan { ..frantic(seed), duration })
+    == steps(Plan { ..frantic(seed), duration: 1s }).filter(step => step.at < duration)
+}
+
+test "only what's running is paused, and it's soon resumed or killed" (seed: u64) {
+  var last = Map<Target, Step>()
+  for step in steps(frantic(seed)) {
+    if last.get(step.target) is some(before) {
+      expect step.at > before.at
+      match before.action {
+        :start | :resume => expect step.action is :pause | :kill
+        :pause => expect step.action is :resume | :kill and step.at - before.at <= 9ms
+        :kill => expect step.action == :start
+      }
+    }
+
+    last[step.target] = step
+  }
+
+  expect last.all((_, step) => step.action != :pause or step.at + 9ms >= 200ms)
+}

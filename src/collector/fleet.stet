@@ -11,7 +11,7 @@ import ./output { Output }
 const grace = 5s
 
 // What the runner has done to a process.
-type Fate = left_alone | killed | stopped
+type Fate = left_alone | paused | killed | stopped
 
 type Process { output: Output, fate: Fate = :left_alone }
 
@@ -26,6 +26,8 @@ pub type Fleet {
 pub fn Fleet.new() -> Fleet { Fleet { children: Children.new(0) } }
 
 pub fn Fleet.has(self, target: Target) -> Bool { @processes.has(target) }
+
+pub fn Fleet.is_paused(self, target: Target) -> Bool { @processes.get(target)?.fate == :paused }
 
 pub fn Fleet.targets(self) -> List<Target> { @processes.keys() }
 
@@ -75,6 +77,31 @@ pub fn Fleet.kill(edit self, target: Target, edit log: Logbook) {
   }
 
   @children.set_time_limit(target, grace)  // This limits the wait for it to go.
+}
+
+// Freezes the child's process group. The line comes after the signal, and a resume's comes before
+// it, so that the log never shows a pause as longer than it was.
+pub fn Fleet.pause(edit self, target: Target, edit log: Logbook) {
+  // If it has already ended by itself, `collect` reports that.
+  child = @children.child(target) else return
+  edit process = @processes[target]
+  process.fate = :paused
+  sent = Exec.signal(child, :stop, true)
+  log.add(process.output.source, :pause)
+  if sent is :failed(e) {
+    log.add(process.output.source, :trouble("couldn't be paused: {e}"))
+  }
+}
+
+// Does nothing unless the process is paused.
+pub fn Fleet.resume(edit self, target: Target, edit log: Logbook) {
+  if not @is_paused(target) { return }
+  edit process = @processes[target]
+  process.fate = :left_alone
+  log.add(process.output.source, :resume)
+  if @children.child(target) is some(child) and Exec.signal(child, :cont, true) is :failed(e) {
+    log.add(process.output.source, :trouble("couldn't be resumed: {e}"))
+  }
 }
 
 // Asks the process to end, unless it's ending already.

@@ -1,4 +1,4 @@
-// Carries out a kill schedule, and collects the log.
+// Carries out a schedule, and collects the log.
 pub module
 
 import clock
@@ -24,7 +24,8 @@ type Soak {
 }
 
 // Runs until the plan's time is up, a signal arrives or the log shows trouble. However it ends,
-// the children are then stopped and their output is read to its end. `options` are only logged.
+// the children are then resumed and stopped, and their output is read to its end. `options` are
+// only logged.
 pub fn run(
   plan: Plan,
   limits: Limits,
@@ -49,10 +50,15 @@ pub fn run(
       match step.action {
         :start => soak.fleet.start(step.target, command_for, edit soak.log)
         :kill => soak.fleet.kill(step.target, edit soak.log)
+        :pause => soak.fleet.pause(step.target, edit soak.log)
+        :resume => soak.fleet.resume(step.target, edit soak.log)
       }
     }
 
     soak.wait_until(plan.duration)
+
+    // A frozen child couldn't act on its SIGTERM, or answer one that does.
+    for target in soak.fleet.targets() { soak.fleet.resume(target, edit soak.log) }
 
     // The controller goes last, so that the vehicles can release their zones.
     soak.stop(soak.fleet.targets().filter(target => target != :controller))
