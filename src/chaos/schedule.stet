@@ -92,16 +92,40 @@ fn outages(plan: Plan) -> List<Outage> uses nothing {
   }
 }
 
-fn Target.number(self) -> Int {
-  if self is :vehicle(number) { number } else { 0 }
+fn Target.key(self) -> (Bool, Int) {
+  if self is :vehicle(number) { (true, number) } else { (false, 0) }
 }
 
-fn Outage.key(self) -> (Int, Duration) { (@target.number(), @to) }
+fn Outage.key(self) -> ((Bool, Int), Duration) { (@target.key(), @to) }
 
 // The outage that the target is in at `time`, or else its next one.
 fn next_outage(sorted: [Outage], target: Target, time: Duration) -> Outage? {
-  outage = try sorted.get(sorted.partition_point(each => each.key() < (target.number(), time)))
+  proved require sorted.sorted((a, b) => a.key() < b.key())
+  claim if result is some(next) {
+    sorted.has(next) and next.target == target and time <= next.to
+  }
+
+  claim every other in sorted {
+    if other.target == target and time <= other.to { result is some(next) and next.to <= other.to }
+  }
+
+  outage = try sorted.get(sorted.partition_point(each => each.key() < (target.key(), time)))
   if outage.target == target { outage } else { none }
+}
+
+// The process is up from before the pause begins until it ends, which may be with the outage's
+// kill.
+spec fn is_clear_of(pause: Pause, outage: Outage) -> Bool {
+  outage.target != pause.target
+    or outage.to < pause.from
+    or pause.to < outage.from
+    or (pause.ends_in_kill and pause.to == outage.from)
+}
+
+spec fn fits_between(pause: Pause, down: [Outage]) -> Bool {
+  (every outage in down { is_clear_of(pause, outage) })
+    and (not pause.ends_in_kill
+      or any outage in down { outage.target == pause.target and outage.from == pause.to })
 }
 
 // The kills are drawn from a seed's stream 0, and each built-in vehicle has that of its number.
@@ -109,11 +133,31 @@ const pause_stream = -1
 
 // Pauses give way to the kills and restarts. As with those, the order of the draws mustn't change.
 fn pauses(plan: Plan) -> List<Pause> uses nothing {
+  claim every pause in result {
+    plan.pausing is some(pausing)
+      and 0s < pause.from < plan.duration
+      and pause.from < pause.to <= pause.from + pausing.max_pause
+      and is_in_plan(pause.target, plan)
+  }
+
+  // Nothing is paused while it's down or paused.
+  claim every pause in result { fits_between(pause, outages(plan)) }
+  claim every j in 0..result.size {
+    every i in 0..j {
+      if result[i].target == result[j].target { result[i].to < result[j].from }
+    }
+  }
+
   pausing = plan.pausing else return []
   down = outages(plan).sorted_by(outage => outage.key())
   var rng = random.stream(plan.seed, pause_stream), found = List<Pause>(), now = 0s
   var paused_until = Map<Target, Duration>()
   loop {
+    invariant every pause in found { fits_between(pause, down) }
+    invariant every pause in found {
+      paused_until.get(pause.target) is some(time) and pause.to <= time
+    }
+
     now += draw_time(edit rng, pausing.pause_every * 2 - 1ms)
     if now >= plan.duration { return found }
 
@@ -138,7 +182,14 @@ spec fn is_first_start(step: Step, plan: Plan) -> Bool {
 
 spec fn is_step_of(step: Step, outage: Outage) -> Bool {
   step.target == outage.target
-    and step.at == if step.action == :kill { outage.from } else { outage.to }
+    and ((step.action == :kill and step.at == outage.from)
+      or (step.action == :start and step.at == outage.to))
+}
+
+spec fn is_step_of_pause(step: Step, pause: Pause) -> Bool {
+  step.target == pause.target
+    and ((step.action == :pause and step.at == pause.from)
+      or (step.action == :resume and step.at == pause.to and not pause.ends_in_kill))
 }
 
 // The outage has its kill, and its restart unless the run is over by then.
@@ -146,6 +197,14 @@ spec fn is_carried_out(outage: Outage, all: [Step], plan: Plan) -> Bool {
   all.has(Step { at: outage.from, action: :kill, target: outage.target })
     and (outage.to >= plan.duration
       or all.has(Step { at: outage.to, action: :start, target: outage.target }))
+}
+
+// The pause has its step, and its resume unless the process is killed or the run is over by then.
+spec fn is_pause_carried_out(pause: Pause, all: [Step], plan: Plan) -> Bool {
+  all.has(Step { at: pause.from, action: :pause, target: pause.target })
+    and (pause.ends_in_kill
+      or pause.to >= plan.duration
+      or all.has(Step { at: pause.to, action: :resume, target: pause.target }))
 }
 
 // No process has two steps at one time, so their order never depends on how ties are sorted.
@@ -163,14 +222,17 @@ pub fn steps(plan: Plan) -> List<Step> uses nothing {
   // No plan can swamp the machine with vehicles.
   claim every step in result { step.target is not :vehicle(number) or 1 <= number <= 1000 }
 
-  // The steps are the first starts and those of the outages, and no others.
+  // The steps are the first starts and those of the outages and the pauses, and no others.
   claim every target: Target {
     if is_in_plan(target, plan) { result.has(Step { at: 0s, action: :start, target }) }
   }
 
   claim every outage in outages(plan) { is_carried_out(outage, result, plan) }
+  claim every pause in pauses(plan) { is_pause_carried_out(pause, result, plan) }
   claim every step in result {
-    is_first_start(step, plan) or any outage in outages(plan) { is_step_of(step, outage) }
+    is_first_start(step, plan)
+      or (any outage in outages(plan) { is_step_of(step, outage) })
+      or any pause in pauses(plan) { is_step_of_pause(step, pause) }
   }
 
   var all: List<Step> = [Step { at: 0s, action: :start, target: :controller }]
@@ -204,7 +266,17 @@ pub fn steps(plan: Plan) -> List<Step> uses nothing {
     if to < plan.duration { all.push(Step { at: to, action: :start, target }) }
   }
 
-  for pause in pauses(plan) {
+  spec without_pauses = all
+  paused = pauses(plan)
+  for index, pause in paused {
+    invariant has_no_ties(all)
+    invariant every step in all { 0s <= step.at < plan.duration }
+    invariant every step in without_pauses { all.has(step) }
+    invariant every done in paused[..index] { is_pause_carried_out(done, all, plan) }
+    invariant every step in all {
+      without_pauses.has(step) or any done in paused[..index] { is_step_of_pause(step, done) }
+    }
+
     Pause { target, from, to, ends_in_kill } = pause
     all.push(Step { at: from, action: :pause, target })
     if to < plan.duration and not ends_in_kill {
@@ -225,9 +297,37 @@ pub proof fn starts_and_kills_alternate(plan: Plan, i: Int, j: Int) {
 
   claim if 0 <= i < j < all.size
       and all[i].target == all[j].target
-      and all[i].action == all[j].action {
+      and all[i].action == all[j].action
+      and all[j].action is :start | :kill {
     any step in all[i + 1..j] {
-      step.target == all[j].target and step.action != all[j].action
+      step.target == all[j].target
+        and step.action is :start | :kill
+        and step.action != all[j].action
+    }
+  }
+}
+
+// A seed gives the same kills and starts, at the same times, with or without pauses.
+pub proof fn pauses_move_no_kill_or_start(plan: Plan, step: Step) {
+  require step.action is :start | :kill
+  claim steps(plan).has(step) == steps(Plan { ..plan, pausing: none }).has(step)
+}
+
+// The harm: a schedule never asks for what the checker would doubt, or starts a frozen process.
+pub proof fn only_what_runs_is_paused(plan: Plan, i: Int, j: Int) {
+  spec all = steps(plan)
+  claim if 0 <= j < all.size and all[j].action is :pause | :resume {
+    any step in all[..j] { step.target == all[j].target }
+  }
+
+  claim if 0 <= i < j < all.size
+      and all[i].target == all[j].target
+      and every step in all[i + 1..j] { step.target != all[j].target } {
+    match all[j].action {
+      :pause => all[i].action is :start | :resume
+      :resume => all[i].action == :pause
+      :start => all[i].action == :kill
+      :kill => all[i].action != :kill
     }
   }
 }

@@ -1,10 +1,10 @@
 // What a log means, in terms of its entries alone. The checker is proved to follow these rules.
-import records/events { Entry, VehicleId }
+import records/events { Entry, Source, VehicleId }
 import records/floor { Floor, Zone }
 import ./holds { Request, is_same_ticket }
 import ./pauses { is_possible_pause_or_resume }
 import ./roster { has_ended, has_every_end, is_within_life }
-import ./whereabouts { is_inside, is_possible_move }
+import ./whereabouts { has_ended_stay, inside_since, is_inside, is_possible_move, killed_at }
 
 pub spec fn log_grants(log: [Entry], request: Request, time: Int) -> Bool {
   any entry in log {
@@ -156,5 +156,57 @@ pub proof fn a_collision_is_a_violation(
         )
       }
     }
+  }
+}
+
+spec fn without_pauses(log: [Entry]) -> [Entry] {
+  last = log.last() else return []
+  earlier = without_pauses(log[..log.size - 1])
+  if last.event is :pause | :resume { earlier } else { earlier + [last] }
+}
+
+// A pause never excuses a violation or makes one up, even if its lines make no sense.
+pub proof fn pauses_change_no_conflict(
+  log: [Entry],
+  floor: Floor,
+  a: Request,
+  b: Request,
+  time: Int,
+) {
+  claim is_conflict(log, floor, a, b, time) == is_conflict(without_pauses(log), floor, a, b, time)
+
+  pauses_change_no_hold(log, a, time)
+  pauses_change_no_hold(log, b, time)
+}
+
+pub proof fn pauses_change_no_trespass(log: [Entry], vehicle: VehicleId, zone: Zone, time: Int) {
+  claim is_trespass(log, vehicle, zone, time)
+    == is_trespass(without_pauses(log), vehicle, zone, time)
+
+  pauses_change_no_stay(log, vehicle, zone, time)
+  prove every request: Request {
+    holds_zone(log, request, time) == holds_zone(without_pauses(log), request, time)
+  } by {
+    pauses_change_no_hold(log, request, time)
+  }
+}
+
+proof fn pauses_change_no_hold(log: [Entry], request: Request, time: Int) {
+  spec plain = without_pauses(log)
+  claim log_grants(log, request, time) == log_grants(plain, request, time)
+  claim log_releases(log, request, time) == log_releases(plain, request, time)
+  claim every source: Source { has_ended(log, source) == has_ended(plain, source) }
+
+  if not log.is_empty() { pauses_change_no_hold(log[..log.size - 1], request, time) }
+}
+
+proof fn pauses_change_no_stay(log: [Entry], vehicle: VehicleId, zone: Zone, time: Int) {
+  spec plain = without_pauses(log)
+  claim inside_since(log, vehicle, zone) == inside_since(plain, vehicle, zone)
+  claim killed_at(log, :vehicle(vehicle)) == killed_at(plain, :vehicle(vehicle))
+  claim has_ended_stay(log, vehicle, zone, time) == has_ended_stay(plain, vehicle, zone, time)
+
+  if not log.is_empty() {
+    pauses_change_no_stay(log[..log.size - 1], vehicle, zone, time)
   }
 }

@@ -21,14 +21,14 @@ spec fn leaves(entry: Entry, vehicle: VehicleId, zone: Zone) -> Bool {
 }
 
 // When the process entered the zone, if it hasn't left since.
-spec fn inside_since(log: [Entry], vehicle: VehicleId, zone: Zone) -> Time? {
+pub spec fn inside_since(log: [Entry], vehicle: VehicleId, zone: Zone) -> Time? {
   last = log.last() else return none
   if leaves(last, vehicle, zone) { return none }
   earlier = inside_since(log[..log.size - 1], vehicle, zone)
   if earlier is none and enters(last, vehicle, zone) { last.at } else { earlier }
 }
 
-spec fn killed_at(log: [Entry], source: Source) -> Time? {
+pub spec fn killed_at(log: [Entry], source: Source) -> Time? {
   last = log.last() else return none
   if last.source == source and last.event is :kill { return last.at }
   killed_at(log[..log.size - 1], source)
@@ -43,7 +43,7 @@ spec fn ends_stay(log: [Entry], next: Entry, vehicle: VehicleId, zone: Zone, tim
     and (time == from or from <= time < to)
 }
 
-spec fn has_ended_stay(log: [Entry], vehicle: VehicleId, zone: Zone, time: Int) -> Bool {
+pub spec fn has_ended_stay(log: [Entry], vehicle: VehicleId, zone: Zone, time: Int) -> Bool {
   last = log.last() else return false
   earlier = log[..log.size - 1]
   ends_stay(earlier, last, vehicle, zone, time) or has_ended_stay(earlier, vehicle, zone, time)

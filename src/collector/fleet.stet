@@ -29,6 +29,10 @@ pub fn Fleet.has(self, target: Target) -> Bool { @processes.has(target) }
 
 pub fn Fleet.is_paused(self, target: Target) -> Bool { @processes.get(target)?.fate == :paused }
 
+pub spec fn Fleet.has_no_pauses(self) -> Bool {
+  every target: Target { not @is_paused(target) }
+}
+
 pub fn Fleet.targets(self) -> List<Target> { @processes.keys() }
 
 pub fn Fleet.start(
@@ -82,6 +86,8 @@ pub fn Fleet.kill(edit self, target: Target, edit log: Logbook) {
 // Freezes the child's process group. The line comes after the signal, and a resume's comes before
 // it, so that the log never shows a pause as longer than it was.
 pub fn Fleet.pause(edit self, target: Target, edit log: Logbook) {
+  claim before Exec.signal(_, kind, is_to_group) { kind == :stop and is_to_group }
+
   // If it has already ended by itself, `collect` reports that.
   child = @children.child(target) else return
   edit process = @processes[target]
@@ -95,6 +101,11 @@ pub fn Fleet.pause(edit self, target: Target, edit log: Logbook) {
 
 // Does nothing unless the process is paused.
 pub fn Fleet.resume(edit self, target: Target, edit log: Logbook) {
+  claim before Exec.signal(_, kind, is_to_group) { kind == :cont and is_to_group }
+  claim every other: Target {
+    @is_paused(other) == (other != target and (old self).is_paused(other))
+  }
+
   if not @is_paused(target) { return }
   edit process = @processes[target]
   process.fate = :left_alone
@@ -106,6 +117,10 @@ pub fn Fleet.resume(edit self, target: Target, edit log: Logbook) {
 
 // Asks the process to end, unless it's ending already.
 pub fn Fleet.stop(edit self, target: Target) {
+  // A frozen child couldn't act on its SIGTERM, or answer one that does.
+  proved require @has_no_pauses()
+  claim @has_no_pauses()
+
   edit process = @processes[target]
   if process.fate != :left_alone or not @children.has(target) { return }
   process.fate = :stopped
@@ -119,6 +134,8 @@ pub fn Fleet.collect(edit self, edit log: Logbook) {
   claim every target: Target {
     if @has(target) { (old self).has(target) }
   }
+
+  claim if (old self).has_no_pauses() { @has_no_pauses() }
 
   now = Clock.monotonic_micros()
   while @children.next() is some(event) {

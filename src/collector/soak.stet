@@ -57,8 +57,7 @@ pub fn run(
 
     soak.wait_until(plan.duration)
 
-    // A frozen child couldn't act on its SIGTERM, or answer one that does.
-    for target in soak.fleet.targets() { soak.fleet.resume(target, edit soak.log) }
+    soak.resume_all()
 
     // The controller goes last, so that the vehicles can release their zones.
     soak.stop(soak.fleet.targets().filter(target => target != :controller))
@@ -126,7 +125,22 @@ fn Soak.wait_for_turn(edit self, step: Step) -> Bool {
   not @log.has_trouble
 }
 
+fn Soak.resume_all(edit self) {
+  claim @fleet.has_no_pauses()
+
+  targets = @fleet.targets()
+  for index, target in targets {
+    invariant every other: Target {
+      if @fleet.is_paused(other) { targets[index..].has(other) }
+    }
+
+    @fleet.resume(target, edit @log)
+  }
+}
+
 fn Soak.stop(edit self, targets: [Target]) {
+  proved require @fleet.has_no_pauses()
+  claim @fleet.has_no_pauses()
   claim every target: Target {
     if @fleet.has(target) { (old @fleet).has(target) and not targets.has(target) }
   }
