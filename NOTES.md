@@ -85,4 +85,4 @@ None.
 - `--out` has to be a new or empty folder. Unless it's absolute, keep its path under 85 bytes, since
   the controller's socket goes there.
 - A built-in vehicle takes up to a tenth of `--lease` to cross a zone, and only enters with half of its
-  grant left. If the machine stalls it for longer than that allows, it's reported as a trespass.
+  grant left. If a pause or the machine stalls it for longer than that allows, it's a trespass.

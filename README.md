@@ -1,6 +1,7 @@
 # Zone grant soak runner
 `soak` starts a zone controller and dozens of simulated vehicles, and kills and restarts them on a
-schedule that it makes from a seed. Then it checks their logs for two kinds of violation:
+schedule that it makes from a seed. It can freeze them too. Then it checks their logs for two kinds of
+violation:
 - a **conflict**, where two vehicles held zones that intersect at the same time
 - a **trespass**, where a vehicle was inside a zone without a grant for it
 
@@ -10,17 +11,22 @@ Each is reported with the seed and the log lines around it. It runs on Linux.
 
     out/soak run --out night --duration 8h         # 36 vehicles, and about a kill a second
     out/soak check night                           # print that run's report again
-    out/soak run --dry-run --seed 42 --duration 1m # print a seed's kill schedule
+    out/soak run --dry-run --seed 42 --duration 1m # print a seed's schedule
+
+    # Freeze processes too, about five times a second.
+    out/soak run --out frosty --duration 1h --pause-every 200ms
 
     # Plant a bug in the built-in controller, and see it caught.
     out/soak run --out demo --seed 42 --duration 10s --fault hasty
 
-`out/soak run --help` lists the options, and `--vehicles` may be 1 to 1,000. The log is run.log in the
-run's folder. A seed and its options repeat the kills, but not the timing of the processes, so a rare
-race may take several runs.
+`out/soak run --help` lists the options. `--vehicles` may be 1 to 1,000, and `--duration` up to
+10,000,000 times `--kill-every` and `--pause-every`. The log is run.log in the run's folder. A seed and
+its options repeat the kills and pauses, but not the timing of the processes, so a rare race may take
+several runs.
 
 Eight hours make about 200 MB of log, which takes 3 seconds and 770 MB of memory to check. With 4.7
-million grant lines, from a controller that renews four times a second, it takes 870 MB.
+million grant lines, from a controller that renews four times a second, it takes 870 MB. A
+schedule with ten million each of kills and pauses takes 1.4 GB.
 
 | Exit code | Verdict | Meaning |
 |-|-|-|
@@ -28,6 +34,33 @@ million grant lines, from a controller that renews four times a second, it takes
 | 1 | UNSAFE | There was a violation |
 | 2 | none | An option or a file couldn't be used |
 | 3 | INCONCLUSIVE | There was no violation, but there's a **doubt**: the run was stopped early, a child ended by itself, the floor stood still, a grant was far too long, the log is damaged or cut short, or no vehicle entered a zone |
+
+## Pauses
+`--pause-every TIME` is the average time between pauses, and without it nothing is paused. Each lasts
+from 1ms to `--max-pause` (1s by default), and `--controller-share` aims them as it does kills. A seed
+gives the same kills and starts with or without them.
+
+A pause is SIGSTOP and a resume is SIGCONT, to the child's whole process group. So a program that has
+left that group, as under `setsid` or `timeout`, isn't frozen. The runner logs `TIME v2.1 pause` and
+`TIME v2.1 resume`. A process can be killed during a pause, and then gets no resume. Whatever is still
+paused at the end of a run is resumed before any child gets SIGTERM.
+
+**A frozen vehicle stays where it is, and its grants run out as usual.** So being frozen in a zone past
+its grant is a trespass. A pause never excuses a violation, but the report names those that led up to
+it, of its vehicles and of the controller:
+
+    v1.1 was paused from 0.090000s to 1.500000s.
+    controller.1 was paused from 0.900000s on.
+
+The second is one that the log never ends.
+
+**A built-in vehicle can stand a pause of up to two fifths of `--lease`,** which is 2s by default. It
+only enters a zone with over half a lease left, and crosses it within a tenth. Keep `--max-pause` well
+under that, since a busy machine's delays come out of the same margin, and so does a second pause that
+comes before the vehicle has run again. With longer pauses, expect trespasses.
+
+**The built-in controller can stand a pause of any length,** since the vehicles wait for it off the
+floor. But paused time counts toward `--max-idle`.
 
 ## When a run ends early
 **The floor stands still.** If more than `--max-idle` (60s by default) passes with no vehicle entering
@@ -37,8 +70,8 @@ restarts and notes aren't entries.
 
 A shorter standstill goes unnoticed, so a controller that hangs until its next restart, or just before
 the run ends, can still be SAFE. Raise the limit if a sound run can go that long without an entry: with
-a long `--lease`, since killed vehicles keep their zones until it's over, with a long `--max-downtime`,
-with few or slow vehicles, or with programs that are slow to start.
+a long `--lease`, since killed vehicles keep their zones until it's over, with a long `--max-downtime`
+or `--max-pause`, with few or slow vehicles, or with programs that are slow to start.
 
 **A grant is far too long.** If its EXPIRES is more than 100 times `--lease` after its own TIME, as when
 it's in the wrong unit, the run ends. The grant is kept and checked like any other, and a run's first
@@ -103,7 +136,8 @@ socket: `request VEHICLE TICKET ZONE`, which gets `granted EXPIRES` or `refused`
 - A log is **whole** if every line can be read, it runs from one `begin` to one `finish`, and it has
   no `trouble`. Each process's lines lie between its one `start` and its `end`, both in order and in
   time. Some vehicle entered a zone. None entered one that it was already in, or left one that it
-  hadn't entered by then.
+  hadn't entered by then. No process was paused when it was paused or killed, or resumed when it
+  wasn't paused.
 - A line is never read as another kind of event, so a grant line is either a grant or a doubt. No
   grant, release or stay is then lost or made up, except that a release after its process's `end`
   line frees nothing.
@@ -117,6 +151,7 @@ socket: `request VEHICLE TICKET ZONE`, which gets `granted EXPIRES` or `refused`
   time on zones that share a point of the floor. Each pair is found once.
 - A stay is found to be a trespass exactly if, at some instant of it, the vehicle didn't hold the zone.
 - Two vehicles are never inside zones that intersect, at the same time, without a violation.
+- The conflicts and trespasses are those of the same log without its `pause` and `resume` lines.
 - Each violation gets a finding of its own, and each finding is passed on to be printed.
 
 The proof begins at the lines that the checker is given, and takes their times, names and numbers as
@@ -125,9 +160,13 @@ damage that leaves a whole log.
 
 **The schedule,** for any seed and options.
 - Its steps are in order of time. They're a start of each process, a kill for each outage that the
-  seed draws, and a restart for each one that ends within the run.
-- Each process's starts and kills alternate, beginning with a start, and no two are at the same time.
-- An outage lasts no longer than `--max-downtime`.
+  seed draws, and a restart for each one that ends within the run. The rest are a step for each pause
+  that it keeps, and a resume for each one that ends within the run, and not in a kill.
+- Each process's starts and kills alternate, beginning with a start. No two of its steps are at the
+  same time.
+- The kills and starts are the same, at the same times, with or without pauses.
+- Only a running process is paused, and only a paused one is resumed.
+- An outage lasts no longer than `--max-downtime`, and a pause no longer than `--max-pause`.
 - It has no more than 1,000 vehicles.
 
 The compiler also keeps the scheduler and the checker away from clocks, files and the system's random
@@ -135,6 +174,10 @@ numbers, so a schedule depends only on its seed and options.
 
 **A scheduled kill** sends no signal but SIGKILL. That the child and whatever it started then die, and
 that nothing else warns them first, is only tested.
+
+**A pause** sends no signal but SIGSTOP, and a resume none but SIGCONT, each to the whole group. The
+runner asks no child to stop while it has any marked as paused. That the marks are right, that the
+signals and their lines are sent, and that the processes freeze and go on, is only tested.
 
 **A standstill.** From the entries that it's given, in any order, the idle timer finds exactly whether
 and when more than `--max-idle` passed without one. That the runner gives it every entry, asks it in
@@ -149,12 +192,15 @@ is still on its list of processes. That the list is right, and the child has gon
 
 ## What's only tested
 - Reading the floor, finding where the log's lines end, and reading a line's times, names and numbers.
-- The report's words, counts and excerpts, including the seed and which lines are marked, and the
-  command's exit code. The whole checker is also compared with a slow model, on generated logs.
-- That a seed's schedule stays the same from one version to the next, how often it kills, and carrying
-  out its steps.
+- The report's words, counts and excerpts, including the seed, which pauses are named and which lines
+  are marked, and the command's exit code. The whole checker is also compared with a slow model, on
+  generated logs.
+- That a seed's schedule stays the same from one version to the next, that a longer run only extends
+  it, how often it kills and pauses, and carrying out its steps. That no pause is left out needlessly is
+  compared with a slow model.
+- The options that are refused, including the limit on `--duration`.
 - Turning the children's output into the log, stopping every child, and reading its last output. These
-  are tested with real processes too.
+  are tested with real processes too, including frozen ones.
 - That a standstill or a long grant ends the run, so that it's never SAFE. That's tested on generated
   runs in simulation, and with real processes. Both include a runner that's suspended.
 - The built-in controller and vehicles. The controller is also soaked with vehicles that renew their
@@ -167,7 +213,7 @@ last process is still there. A slip in the code would stop the program at one of
 | Folder | What it does |
 |-|-|
 | src/records | The floor, and the log's format |
-| src/chaos | The kill schedule |
-| src/collector | Starts, kills and stops the children, and writes the log |
+| src/chaos | The schedule of kills and pauses |
+| src/collector | Starts, kills, pauses and stops the children, and writes the log |
 | src/checker | Reads the log, rebuilds the holds, finds violations and writes the report |
 | src/simulator | The built-in controller and vehicle |

@@ -1,5 +1,5 @@
 #!/bin/sh
-# Prints the longest schedule that's allowed, with as many kills and pauses as it can have.
+# Prints a schedule whose --duration is at its limit, with ten million each of kills and pauses.
 set -eu
 
 "$PROGRAM" run --dry-run --seed 1 --vehicles 1000 --duration 10000s --kill-every 1ms \
