@@ -1,7 +1,10 @@
 # Notes
 
 ## Open questions
-None.
+- Should a line that reads as one of the log's own be cover text, if it's above `begin` or below
+  `finish`? The ticket says that whatever is there is skipped. But a safe log with an unsafe one joined
+  on, or with a grant moved below its `finish`, would then be SAFE, against rules 1, 3 and 7. So for now
+  such a line is still a doubt, and is still checked. To quote one, put something in front of it.
 
 ## Rules that must always hold
 1. A conflict is reported exactly when two vehicles' holds overlap in time on zones that intersect,
@@ -14,7 +17,7 @@ None.
 6. When a run ends, however it ends, no child is left frozen or running, and all that each one logged
    is kept.
 7. A run whose logs are damaged, cut short or empty is never called safe. This covers only damage
-   that the runner couldn't have written.
+   that the runner couldn't have written. Cover text isn't damage.
 8. A process holds a ticket's zone at an instant exactly when some grant of that ticket has begun and
    hasn't expired, and the process hasn't yet released the ticket.
 9. A new run in which no vehicle entered a zone for longer than `--max-idle`, or which had a grant of
@@ -23,6 +26,8 @@ None.
     still reports every violation.
 11. A pause never excuses a violation or makes one up: the conflicts and trespasses are those of the
     same log without its `pause` and `resume` lines.
+12. A line's number in a report is its number in the file, counting cover text.
+13. A log with no cover text gets the report that it did before cover text was allowed.
 
 ## Other rules
 - The runner defines the protocol and the log's format, and has a controller and vehicles of its own
@@ -75,8 +80,13 @@ None.
 - On a busy machine a step may be late, but it's never skipped or taken out of order. A restart waits
   until the killed process has gone.
 - A child's last line that a kill may have cut short is kept as a note, and isn't an event.
-- A log opens with the runner's `begin` and closes with its `finish`. Lines outside them are a doubt,
-  and are still checked.
+- A log opens with the runner's `begin` and closes with its `finish`. A line outside them is cover text,
+  even if it isn't UTF-8, unless it reads as an event. Events there are a doubt, and are still checked,
+  and the text around them is still cover text.
+- In a file with several runs, cover text is what's above the first `begin`, or below a `finish` and
+  above any next `begin`.
+- A doubt never marks cover text. "The log stops" marks the last line that isn't cover text, and "the
+  log goes on" marks the first such line after `finish`.
 - A process's lines lie between its `start` and its `end`, both in the log's order and in time. Any
   other is a doubt. A release that follows the `end` line frees nothing, but a grant or an entry there
   is still checked. A release between the `kill` and the `end` counts.
