@@ -28,6 +28,7 @@ pub type History {
   pub readonly controller_pause_lines: Int,
   pub readonly doubts: List<Doubt>,
   pub readonly line_count: Size,
+  pub readonly cover_line_count: Size,
   pub readonly log: ProofOnly<List<Entry>>,
 }
   // No grant, release or stay is lost or made up in reading.
@@ -40,6 +41,9 @@ pub type History {
   claim every grant in @grants { @floor.has(grant.request.zone) }
   claim @doubts.is_empty() == is_whole(@log, @line_count)
 
+// Where the next line is: above any `begin` or `finish`, after a `begin`, or after a `finish`.
+type Section = above | inside | below
+
 // What the lines so far say.
 pub type Reader {
   pub readonly floor: read Floor,
@@ -49,7 +53,12 @@ pub type Reader {
   controller_starts: List<Mark> = [],
   doubts: List<Doubt> = [],
   pub readonly line_count: Size = 0,
-  finish_line: Int? = none,
+  cover_line_count: Size = 0,
+  section: Section = :above,
+  has_finish: Bool = false,
+  // These two leave out cover text.
+  last_line: Int = 0,
+  line_after_finish: Int? = none,
   roster: Roster = Roster.new(),
   whereabouts: Whereabouts = Whereabouts.new(),
   pauses: PauseTracker = PauseTracker.new(),
@@ -70,15 +79,12 @@ pub type Reader {
     }
   }
   claim (@run is none) == every entry in @log { entry.event is not :begin(_, _) }
-  claim (@finish_line is none) == every entry in @log { entry.event != :finish }
-  claim if @finish_line is some(line) {
-    line <= @line_count and (line < @line_count or @log.last()?.event == :finish)
-  }
+  claim @has_finish == any entry in @log { entry.event == :finish }
   // A missing beginning, or a line after the run's end, only becomes a doubt in `close`.
   claim (@log.size == @line_count and is_undamaged(@log))
     == (@doubts.is_empty()
       and (@run is not none or @line_count == 0)
-      and (@finish_line else @line_count) == @line_count)
+      and @line_after_finish is none)
 
 spec fn has_grant(grants: [Grant], request: Request, time: Int) -> Bool {
   any grant in grants {
@@ -105,14 +111,28 @@ pub fn Reader.add_line(edit self, line: [u8], has_ending: Bool) {
     @log == old @log
   }
 
-  var reason = "a line can't be read"
+  // An entry is never cover text, or a second run or a misplaced grant could go unchecked.
   if line.utf8() is some(text) and events.parse(text, @floor) is some(entry) {
     if has_ending or entry.event == :finish { return @add(entry) }
-    reason = "the last line may have been cut short"
+    return @add_damaged("the last line may have been cut short")
   }
 
+  if @section != :below { return @add_damaged("a line can't be read") }
   @line_count += 1
-  @doubts.push(Doubt { reason, line: @line_count })
+  @cover_line_count += 1
+}
+
+// Counts a line that isn't cover text, and returns its number.
+inline fn Reader.count_line(edit self) -> Int {
+  @line_count += 1
+  @last_line = @line_count
+  if @has_finish and @line_after_finish is none { @line_after_finish = @line_count }
+  @line_count
+}
+
+fn Reader.add_damaged(edit self, reason: Str) {
+  line = @count_line()
+  @doubts.push(Doubt { reason, line })
 }
 
 fn Reader.add(edit self, entry: Entry) {
@@ -121,8 +141,7 @@ fn Reader.add(edit self, entry: Entry) {
 
   Entry { at, source, event } = entry
   @log = proof_only(@log + [entry])
-  @line_count += 1
-  line = @line_count
+  line = @count_line()
   life_problem = @roster.add(entry)
 
   // Trouble is a doubt already, and the runner may log it after the process's end.
@@ -146,18 +165,24 @@ fn Reader.add(edit self, entry: Entry) {
       request = Request { holder: vehicle_of(source), ticket, zone }
       @releases.push(Release { request, at, line })
     }
-    :begin(seed, options) => if @run is none {
-      @run = Run { seed, options, began: at }
-      if line > 1 {
-        @doubts.push(Doubt { reason: "the log has lines before the run's beginning", line })
+    :begin(seed, options) => {
+      @section = :inside
+      if @run is none {
+        @run = Run { seed, options, began: at }
+        if line > 1 {
+          @doubts.push(Doubt { reason: "the log has lines before the run's beginning", line })
+        }
+      } else {
+        @doubts.push(Doubt { reason: "the log holds more than one run", line })
       }
-    } else {
-      @doubts.push(Doubt { reason: "the log holds more than one run", line })
     }
     :start => if source is :controller(_) { @controller_starts.push(Mark { at, line }) }
     :trouble(what) =>
       @doubts.push(Doubt { reason: "{source} {printf.replace_control_chars(what)}", line })
-    :finish => if @finish_line is none { @finish_line = line }
+    :finish => {
+      @section = :below
+      @has_finish = true
+    }
     :enter(_) | :exit(_) | :kill | :pause | :resume | :end(_) | :note(_) => {}
   }
 }
@@ -180,12 +205,12 @@ pub fn Reader.close(take self) -> History {
     doubts.push(Doubt { reason: "the log has no beginning", line: none })
   }
 
-  if @finish_line is none or not @roster.have_all_ended() {
-    doubts.push(Doubt { reason: "the log stops before the run's end", line: @line_count })
+  if not @has_finish or not @roster.have_all_ended() {
+    doubts.push(Doubt { reason: "the log stops before the run's end", line: @last_line })
   }
 
-  if @finish_line is some(line) and line < @line_count {
-    doubts.push(Doubt { reason: "the log goes on after the run's end", line: line + 1 })
+  if @line_after_finish is some(line) {
+    doubts.push(Doubt { reason: "the log goes on after the run's end", line })
   }
 
   prove if stays.first() is some(stay) { is_inside(log, stay.vehicle, stay.zone, stay.from) } by {
@@ -209,6 +234,7 @@ pub fn Reader.close(take self) -> History {
     pauses: (take @pauses).into_pauses(),
     doubts,
     line_count: @line_count,
+    cover_line_count: @cover_line_count,
     log: @log,
   }
 }

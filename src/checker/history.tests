@@ -98,13 +98,36 @@ test "a log that's cut short anywhere is in doubt" {
     == ["the log stops before the run's end"]
 }
 
+const short_run =
+  "0 runner begin 7 x\n0 v1.1 start\n10 v1.1 enter dock\n90 v1.1 end gone\n99 runner finish"
+
 test "lines before the run's beginning, or after its end, are one doubt" {
-  run = "0 runner begin 7 x\n0 v1.1 start\n10 v1.1 enter dock\n90 v1.1 end gone\n99 runner finish"
   extra = "99 v2.1 start\n99 v2.1 end gone"
-  expect read("{extra}\n{run}".lines()).doubts
+  expect read("{extra}\n{short_run}".lines()).doubts
     == [Doubt { reason: "the log has lines before the run's beginning", line: 3 }]
-  expect read("{run}\n{each(extra, "99 runner finish")}".lines()).doubts
+  expect read("{short_run}\n{each(extra, "99 runner finish")}".lines()).doubts
     == [Doubt { reason: "the log goes on after the run's end", line: 6 }]
+}
+
+test "an entry among the cover text at the bottom is a doubt, at that entry" {
+  history = read("{short_run}\nSigned off\n\n99 runner note late\nAnn".lines())
+  expect history.doubts == [Doubt { reason: "the log goes on after the run's end", line: 8 }]
+  expect history.cover_line_count == 3
+}
+
+test "a log that stops early is marked at its last line, and not in its cover text" {
+  expect read("{short_run.replace("end gone", "note a")}\nSigned off".lines()).doubts
+    == [Doubt { reason: "the log stops before the run's end", line: 5 }]
+}
+
+test "text between two runs is cover text, but not text inside the second" {
+  history = read("{short_run}\nSigned off\n0 runner begin 8 x\nnonsense".lines())
+  expect history.cover_line_count == 1
+  expect history.doubts == [
+    Doubt { reason: "the log holds more than one run", line: 7 },
+    Doubt { reason: "a line can't be read", line: 8 },
+    Doubt { reason: "the log goes on after the run's end", line: 7 },
+  ]
 }
 
 test "an entry in a log that's cut short is still a stay" {

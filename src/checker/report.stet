@@ -47,7 +47,12 @@ fn summary(seen: History, found: [Finding]) -> Text {
     found.count(finding => finding.kind == :doubt).with_noun("doubt", "doubts"),
   ]
 
-  var text = "Checked {checked.join(", ")}.\n"
+  var text = ""
+  if seen.cover_line_count > 0 {
+    text.add("Skipped {seen.cover_line_count.with_noun("line", "lines")} of cover text.\n")
+  }
+
+  text.add("Checked {checked.join(", ")}.\n")
   if seen.run is some(run) {
     text.add("Run with --seed {run.seed} {printf.replace_control_chars(run.options)}\n")
   }

@@ -1,0 +1,116 @@
+// These tests check saved logs that have text typed above or below them.
+import server/scenarios
+import ./saved_logs { expect_report }
+
+const sound_log = """
+  0 runner begin 42 --vehicles 2
+  0 controller.1 start
+  0 v1.1 start
+  0 v2.1 start
+  100 controller.1 grant v1.1 1 dock 1100
+  200 v1.1 enter dock
+  300 v1.1 exit dock
+  400 v1.1 release 1 dock
+  2000 v1.1 end exit code 0
+  2000 v2.1 end exit code 0
+  2010 controller.1 end signal 15
+  2020 runner finish
+
+  """
+
+fn expect_safe(log: Str, skipped: Str) {
+  expect_report(log, 0, """
+    Skipped {skipped} of cover text.
+    Checked 1 grant, 1 entry, 0 vehicle kills, 0 controller kills.
+    Run with --seed 42 --vehicles 2
+    SAFE: 0 conflicts, 0 trespasses, 0 doubts
+
+    """)
+}
+
+test "a line below the log is skipped, even if it's blank or has no ending" with scenarios {
+  expect_safe(sound_log + each("Signed off", "Signed off\r\n", "\n"), "1 line")
+}
+
+test "a log with no begin and no finish has no cover text" with scenarios {
+  expect_report("Controller build 4.2.1\nSigned off 2027-01-07\n", 3, """
+    DOUBT (seed unknown): a line can't be read
+      > 1  Controller build 4.2.1
+        2  Signed off 2027-01-07
+
+    DOUBT (seed unknown): a line can't be read
+        1  Controller build 4.2.1
+      > 2  Signed off 2027-01-07
+
+    DOUBT (seed unknown): the log has no beginning
+
+    DOUBT (seed unknown): the log stops before the run's end
+        1  Controller build 4.2.1
+      > 2  Signed off 2027-01-07
+
+    DOUBT (seed unknown): no vehicle entered a zone, so nothing was tried
+
+    Checked 0 grants, 0 entries, 0 vehicle kills, 0 controller kills.
+    INCONCLUSIVE: 0 conflicts, 0 trespasses, 5 doubts
+
+    """)
+}
+
+test "a grant below the log isn't cover text, and hides no conflict" with scenarios {
+  expect_report("{sound_log}Signed off\n350 controller.1 grant v2.1 1 ramp 1350\n", 1, """
+    CONFLICT (seed 42): v1.1 and v2.1 held the same floor from 0.000350s to 0.000400s
+      v1.1 held dock from 0.000100s until it released it at 0.000400s.
+      v2.1 held ramp from 0.000350s until its grant expired at 0.001350s.
+         3  0 v1.1 start
+         4  0 v2.1 start
+      >  5  100 controller.1 grant v1.1 1 dock 1100
+         6  200 v1.1 enter dock
+         7  300 v1.1 exit dock
+      >  8  400 v1.1 release 1 dock
+         9  2000 v1.1 end exit code 0
+        10  2000 v2.1 end exit code 0
+        ...
+        12  2020 runner finish
+        13  Signed off
+      > 14  350 controller.1 grant v2.1 1 ramp 1350
+
+    DOUBT (seed 42): controller.1 has a line after its end
+        12  2020 runner finish
+        13  Signed off
+      > 14  350 controller.1 grant v2.1 1 ramp 1350
+
+    DOUBT (seed 42): the log goes on after the run's end
+        12  2020 runner finish
+        13  Signed off
+      > 14  350 controller.1 grant v2.1 1 ramp 1350
+
+    Skipped 1 line of cover text.
+    Checked 2 grants, 1 entry, 0 vehicle kills, 0 controller kills.
+    Run with --seed 42 --vehicles 2
+    UNSAFE: 1 conflict, 0 trespasses, 2 doubts
+
+    """)
+}
+
+test "nor is one that has no line ending" with scenarios {
+  expect_report("{sound_log}350 controller.1 grant v2.1 1 ramp 1350", 3, """
+    DOUBT (seed 42): the last line may have been cut short
+        11  2010 controller.1 end signal 15
+        12  2020 runner finish
+      > 13  350 controller.1 grant v2.1 1 ramp 1350
+
+    DOUBT (seed 42): the log goes on after the run's end
+        11  2010 controller.1 end signal 15
+        12  2020 runner finish
+      > 13  350 controller.1 grant v2.1 1 ramp 1350
+
+    Checked 1 grant, 1 entry, 0 vehicle kills, 0 controller kills.
+    Run with --seed 42 --vehicles 2
+    INCONCLUSIVE: 0 conflicts, 0 trespasses, 2 doubts
+
+    """)
+}
+
+test "a log line that's quoted, with something in front of it, is cover text" with scenarios {
+  expect_safe("{sound_log}{each("> ", " ")}350 controller.1 grant v2.1 1 ramp 1350\n", "1 line")
+}
