@@ -14,6 +14,8 @@ pub data Run { seed: u64, options: Text, began: Time }
 // A reason that the log can't show the run to be safe.
 pub data Doubt { reason: Text, line: Int? }
 
+const unreadable = "a line can't be read"
+
 // What a whole log says. Only a Reader can make one.
 pub type History {
   pub readonly floor: read Floor,
@@ -55,8 +57,10 @@ pub type Reader {
   pub readonly line_count: Size = 0,
   cover_line_count: Size = 0,
   section: Section = :above,
+  // The lines of text that will be cover text if a `begin` comes, and otherwise doubts.
+  undecided_lines: List<Int> = [],
   has_finish: Bool = false,
-  // These two leave out cover text.
+  // These two leave out cover text, and undecided lines.
   last_line: Int = 0,
   line_after_finish: Int? = none,
   roster: Roster = Roster.new(),
@@ -117,9 +121,9 @@ pub fn Reader.add_line(edit self, line: [u8], has_ending: Bool) {
     return @add_damaged("the last line may have been cut short")
   }
 
-  if @section != :below { return @add_damaged("a line can't be read") }
+  if @section == :inside { return @add_damaged(unreadable) }
   @line_count += 1
-  @cover_line_count += 1
+  if @section == :above { @undecided_lines.push(@line_count) } else { @cover_line_count += 1 }
 }
 
 // Counts a line that isn't cover text, and returns its number.
@@ -141,6 +145,7 @@ fn Reader.add(edit self, entry: Entry) {
 
   Entry { at, source, event } = entry
   @log = proof_only(@log + [entry])
+  is_first = @last_line == 0
   line = @count_line()
   life_problem = @roster.add(entry)
 
@@ -169,7 +174,9 @@ fn Reader.add(edit self, entry: Entry) {
       @section = :inside
       if @run is none {
         @run = Run { seed, options, began: at }
-        if line > 1 {
+        @cover_line_count += @undecided_lines.size
+        @undecided_lines = []
+        if not is_first {
           @doubts.push(Doubt { reason: "the log has lines before the run's beginning", line })
         }
       } else {
@@ -202,11 +209,14 @@ pub fn Reader.close(take self) -> History {
   stays = (take @whereabouts).into_stays()
   var doubts = take @doubts
   if @run is none {
+    for line in @undecided_lines { doubts.push(Doubt { reason: unreadable, line }) }
+    doubts.sort_by_int(doubt => doubt.line else panic("each doubt so far is about one line"))
     doubts.push(Doubt { reason: "the log has no beginning", line: none })
   }
 
   if not @has_finish or not @roster.have_all_ended() {
-    doubts.push(Doubt { reason: "the log stops before the run's end", line: @last_line })
+    line = if @has_finish { @last_line } else { @line_count }
+    doubts.push(Doubt { reason: "the log stops before the run's end", line })
   }
 
   if @line_after_finish is some(line) {

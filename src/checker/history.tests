@@ -109,6 +109,34 @@ test "lines before the run's beginning, or after its end, are one doubt" {
     == [Doubt { reason: "the log goes on after the run's end", line: 6 }]
 }
 
+test "an entry among the cover text at the top is a doubt, at the beginning" {
+  history = read("Build 4\n0 runner note early\n\n{short_run}".lines())
+  expect history.doubts
+    == [Doubt { reason: "the log has lines before the run's beginning", line: 4 }]
+  expect history.cover_line_count == 2
+}
+
+test "a log with no beginning has cover text only at its bottom, and its doubts stay in order" {
+  history = read("Build 4\n5 v1.1 enter dock\nnonsense\n9 runner finish\nSigned off".lines())
+  expect history.cover_line_count == 1
+  expect history.doubts == [
+    Doubt { reason: "a line can't be read", line: 1 },
+    Doubt { reason: "v1.1 has a line with no start before it", line: 2 },
+    Doubt { reason: "a line can't be read", line: 3 },
+    Doubt { reason: "the log has no beginning", line: none },
+    Doubt { reason: "the log stops before the run's end", line: 4 },
+  ]
+}
+
+test "cover text needn't be UTF-8" {
+  var reader = Reader.new(docks)
+  reader.add_line(['Z', 0xfc, 'r', 'i', 'c', 'h'], has_ending: true)
+  for line in short_run.lines() { reader.add_line(line, has_ending: true) }
+  reader.add_line([0xff, 0], has_ending: false)
+  history = reader.close()
+  expect history.doubts.is_empty() and history.cover_line_count == 2
+}
+
 test "an entry among the cover text at the bottom is a doubt, at that entry" {
   history = read("{short_run}\nSigned off\n\n99 runner note late\nAnn".lines())
   expect history.doubts == [Doubt { reason: "the log goes on after the run's end", line: 8 }]
