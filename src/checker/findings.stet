@@ -43,7 +43,8 @@ spec fn shows_each(found: [Finding], wrong: Violations, doubt_count: Int) -> Boo
 pub fn find_all(history: History) -> List<Finding> {
   claim result.any(each => each.kind == :conflict) == has_conflict(history.log, history.floor)
   claim result.any(each => each.kind == :trespass) == has_trespass(history.log)
-  claim result.any(each => each.kind == :doubt) == not is_whole(history.log, history.line_count)
+  claim result.any(each => each.kind == :doubt)
+    == not is_whole(history.log, history.text_places, history.line_count)
   claim shows_each(result, violations.find(history), history.doubts.size)
 
   describer = Describer { history }

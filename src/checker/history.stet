@@ -5,7 +5,7 @@ import records/floor { Floor }
 import ./holds { Grant, Release, Request, is_held, is_released, is_same_ticket }
 import ./pauses { PauseTracker, Pauses }
 import ./roster { Roster }
-import ./rules { holds_zone, is_undamaged, is_whole, log_grants, log_releases }
+import ./rules { has_only_cover_text, holds_zone, is_undamaged, is_whole, log_grants, log_releases }
 import ./trespasses { Stay }
 import ./whereabouts { Mark, Whereabouts, are_stays_of, has_stay, is_inside }
 
@@ -32,6 +32,7 @@ pub type History {
   pub readonly line_count: Size,
   pub readonly cover_line_count: Size,
   pub readonly log: ProofOnly<List<Entry>>,
+  pub readonly text_places: ProofOnly<List<Int>>,
 }
   // No grant, release or stay is lost or made up in reading.
   claim every request: Request {
@@ -41,10 +42,19 @@ pub type History {
   }
   claim are_stays_of(@stays, @log)
   claim every grant in @grants { @floor.has(grant.request.zone) }
-  claim @doubts.is_empty() == is_whole(@log, @line_count)
+  claim @doubts.is_empty() == is_whole(@log, @text_places, @line_count)
+  claim if @doubts.is_empty() { @cover_line_count == @line_count - @log.size }
 
 // Where the next line is: above any `begin` or `finish`, after a `begin`, or after a `finish`.
 type Section = above | inside | below
+
+// How far the log reaches, leaving out the lines that are or may be cover text.
+data Extent { last_line: Int = 0, has_finish: Bool = false, line_after_finish: Int? = none }
+
+fn Extent.add(edit self, line: Int) {
+  @last_line = line
+  if @has_finish and @line_after_finish is none { @line_after_finish = line }
+}
 
 // What the lines so far say.
 pub type Reader {
@@ -59,18 +69,18 @@ pub type Reader {
   section: Section = :above,
   // The lines of text that will be cover text if a `begin` comes, and otherwise doubts.
   undecided_lines: List<Int> = [],
-  has_finish: Bool = false,
-  // These two leave out cover text, and undecided lines.
-  last_line: Int = 0,
-  line_after_finish: Int? = none,
+  extent: Extent = Extent {},
   roster: Roster = Roster.new(),
   whereabouts: Whereabouts = Whereabouts.new(),
   pauses: PauseTracker = PauseTracker.new(),
   // The entries on the lines that could be read.
   pub readonly log: ProofOnly<List<Entry>> = proof_only([]),
+  // For each line that doesn't read as an entry, the number of entries above it.
+  pub readonly text_places: ProofOnly<List<Int>> = proof_only([]),
 }
   claim @roster.log == @log and @whereabouts.log == @log and @pauses.log == @log
-  claim @log.size <= @line_count
+  claim @log.size + @text_places.size <= @line_count
+  claim every place in @text_places { 0 <= place <= @log.size }
   claim every grant in @grants { @floor.has(grant.request.zone) }
   claim every request: Request {
     every time: Int {
@@ -83,12 +93,23 @@ pub type Reader {
     }
   }
   claim (@run is none) == every entry in @log { entry.event is not :begin(_, _) }
-  claim @has_finish == any entry in @log { entry.event == :finish }
+  claim @extent.has_finish == any entry in @log { entry.event == :finish }
+  claim (@section == :above) == (@run is none and not @extent.has_finish)
+  claim if @section == :below { @extent.has_finish }
+  claim if @extent.has_finish and @extent.line_after_finish is none {
+    @section == :below and @log.last()?.event == :finish
+  }
+  claim if @run is not none { @undecided_lines.is_empty() }
+  claim 0 <= @extent.last_line
+    and (@extent.last_line == 0) == (@log.is_empty() and @doubts.is_empty())
+  claim if @doubts.is_empty() {
+    @cover_line_count + @undecided_lines.size == @text_places.size
+  }
   // A missing beginning, or a line after the run's end, only becomes a doubt in `close`.
-  claim (@log.size == @line_count and is_undamaged(@log))
+  claim (has_only_cover_text(@log, @text_places, @line_count) and is_undamaged(@log))
     == (@doubts.is_empty()
-      and (@run is not none or @line_count == 0)
-      and @line_after_finish is none)
+      and (@run is not none or @log.is_empty())
+      and @extent.line_after_finish is none)
 
 spec fn has_grant(grants: [Grant], request: Request, time: Int) -> Bool {
   any grant in grants {
@@ -115,38 +136,42 @@ pub fn Reader.add_line(edit self, line: [u8], has_ending: Bool) {
     @log == old @log
   }
 
+  claim @text_places
+    == if line.utf8() is some(text) and events.parse(text, @floor) is not none {
+      old @text_places
+    } else {
+      old @text_places + [@log.size]
+    }
+
+  parsed = if line.utf8() is some(text) { events.parse(text, @floor) } else { none }
+  if parsed is some(entry) and (has_ending or entry.event == :finish) { return @add(entry) }
+
+  @line_count += 1
+  if parsed is none { @text_places = proof_only(@text_places + [@log.size]) }
+
   // An entry is never cover text, or a second run or a misplaced grant could go unchecked.
-  if line.utf8() is some(text) and events.parse(text, @floor) is some(entry) {
-    if has_ending or entry.event == :finish { return @add(entry) }
-    return @add_damaged("the last line may have been cut short")
+  match @section {
+    :above if parsed is none => @undecided_lines.push(@line_count)
+    :below if parsed is none => @cover_line_count += 1
+    else => {
+      reason = if parsed is none { unreadable } else { "the last line may have been cut short" }
+      @doubts.push(Doubt { reason, line: @line_count })
+      @extent.add(@line_count)
+    }
   }
-
-  if @section == :inside { return @add_damaged(unreadable) }
-  @line_count += 1
-  if @section == :above { @undecided_lines.push(@line_count) } else { @cover_line_count += 1 }
-}
-
-// Counts a line that isn't cover text, and returns its number.
-inline fn Reader.count_line(edit self) -> Int {
-  @line_count += 1
-  @last_line = @line_count
-  if @has_finish and @line_after_finish is none { @line_after_finish = @line_count }
-  @line_count
-}
-
-fn Reader.add_damaged(edit self, reason: Str) {
-  line = @count_line()
-  @doubts.push(Doubt { reason, line })
 }
 
 fn Reader.add(edit self, entry: Entry) {
   proved require if entry.event is :grant(_, _, zone, _) { @floor.has(zone) }
   claim @log == old @log + [entry] and @line_count == old @line_count + 1
+  claim @text_places == old @text_places
 
   Entry { at, source, event } = entry
   @log = proof_only(@log + [entry])
-  is_first = @last_line == 0
-  line = @count_line()
+  @line_count += 1
+  line = @line_count
+  is_first = @extent.last_line == 0
+  @extent.add(line)
   life_problem = @roster.add(entry)
 
   // Trouble is a doubt already, and the runner may log it after the process's end.
@@ -188,7 +213,7 @@ fn Reader.add(edit self, entry: Entry) {
       @doubts.push(Doubt { reason: "{source} {printf.replace_control_chars(what)}", line })
     :finish => {
       @section = :below
-      @has_finish = true
+      @extent.has_finish = true
     }
     :enter(_) | :exit(_) | :kill | :pause | :resume | :end(_) | :note(_) => {}
   }
@@ -202,7 +227,7 @@ fn vehicle_of(source: Source) -> VehicleId {
 // Call this after the last line.
 pub fn Reader.close(take self) -> History {
   claim result.log == old @log and result.line_count == old @line_count
-  claim identical(result.floor, old @floor)
+  claim result.text_places == old @text_places and identical(result.floor, old @floor)
 
   spec log = @log
   kills = copy @whereabouts.kills
@@ -214,12 +239,12 @@ pub fn Reader.close(take self) -> History {
     doubts.push(Doubt { reason: "the log has no beginning", line: none })
   }
 
-  if not @has_finish or not @roster.have_all_ended() {
-    line = if @has_finish { @last_line } else { @line_count }
+  if not @extent.has_finish or not @roster.have_all_ended() {
+    line = if @extent.has_finish { @extent.last_line } else { @line_count }
     doubts.push(Doubt { reason: "the log stops before the run's end", line })
   }
 
-  if @line_after_finish is some(line) {
+  if @extent.line_after_finish is some(line) {
     doubts.push(Doubt { reason: "the log goes on after the run's end", line })
   }
 
@@ -246,5 +271,6 @@ pub fn Reader.close(take self) -> History {
     line_count: @line_count,
     cover_line_count: @cover_line_count,
     log: @log,
+    text_places: @text_places,
   }
 }

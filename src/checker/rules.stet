@@ -91,9 +91,18 @@ spec fn has_a_stay(log: [Entry]) -> Bool {
   }
 }
 
-// Every line is an entry, and the log isn't damaged, cut short or empty.
-pub spec fn is_whole(log: [Entry], line_count: Int) -> Bool {
-  log.size == line_count
+// Text is any line that doesn't read as an entry, and its place is the number of entries above it.
+// This says that each line is an entry, or else text that's above them all or below a `finish` that
+// ends them.
+pub spec fn has_only_cover_text(log: [Entry], text_places: [Int], line_count: Int) -> Bool {
+  log.size + text_places.size == line_count and every place in text_places {
+    place == 0 or (place == log.size and log.last()?.event == :finish)
+  }
+}
+
+// Every line is an entry or cover text, and the log isn't damaged, cut short or empty.
+pub spec fn is_whole(log: [Entry], text_places: [Int], line_count: Int) -> Bool {
+  has_only_cover_text(log, text_places, line_count)
     and is_undamaged(log)
     and log.last()?.event == :finish
     and has_every_end(log)
@@ -119,9 +128,27 @@ pub proof fn a_line_after_its_end_is_damage(log: [Entry], i: Int, j: Int) {
   claim not is_undamaged(log)
 }
 
-pub proof fn no_part_of_a_log_is_whole(log: [Entry], cut: Int) {
-  require is_whole(log, log.size), 0 <= cut < log.size
-  claim not is_whole(log[..cut], cut)
+// It makes no difference what's typed around the part.
+pub proof fn no_part_of_a_log_is_whole(
+  log: [Entry],
+  cut: Int,
+  text_places: [Int],
+  line_count: Int,
+) {
+  require is_whole(log, [], log.size), 0 <= cut < log.size
+  claim not is_whole(log[..cut], text_places, line_count)
+}
+
+// So neither a misplaced line nor a second run can pass for cover text.
+pub proof fn an_entry_outside_the_run_is_damage(log: [Entry], i: Int, j: Int) {
+  require 0 <= i < j < log.size, log[i].event == :finish or log[j].event is :begin(_, _)
+  claim not is_undamaged(log)
+}
+
+// Cover text neither spoils a whole log nor mends one that isn't.
+pub proof fn cover_text_changes_no_wholeness(log: [Entry], text_places: [Int]) {
+  require every place in text_places { place == 0 or place == log.size }
+  claim is_whole(log, text_places, log.size + text_places.size) == is_whole(log, [], log.size)
 }
 
 // Two vehicles can't be on the same floor at once without a conflict or a trespass.
