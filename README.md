@@ -35,6 +35,28 @@ schedule with ten million each of kills and pauses takes 1.4 GB.
 | 2 | none | An option or a file couldn't be used |
 | 3 | INCONCLUSIVE | There was no violation, but there's a **doubt**: the run was stopped early, a child ended by itself, the floor stood still, a grant was far too long, the log is damaged or cut short, or no vehicle entered a zone |
 
+## Cover text
+To say which build a log tested, or that it's been signed off, type lines above the runner's `begin`
+line or below its `finish` line. Use any editor, once the run is over, or:
+
+    { echo 'Controller build 4.2.1'; cat night/run.log; } > covered && mv covered night/run.log
+    echo 'Signed off 2027-01-07' >> night/run.log
+
+This **cover text** needs no special mark, and may be of any length, in any language. Leave `begin` and
+`finish` on lines of their own. `soak check` skips it, and counts its lines, blank ones too, just before
+"Checked":
+
+    Skipped 2 lines of cover text.
+
+A line's number in a report is still its number in the file, and an excerpt may show cover text beside
+a marked line. `soak run` writes none.
+
+- Text between `begin` and `finish` is a doubt. A log with no `begin` has no cover text at its top, and
+  one with no `finish` has none at its bottom.
+- **A line that reads as one of the log's own is never cover text.** It's a doubt, and is still checked,
+  so that a second run or a misplaced grant can't hide there. To quote one, put something in front of
+  it, as in `> 200 v1.1 enter dock`.
+
 ## Pauses
 `--pause-every TIME` is the average time between pauses, and without it nothing is paused. Each lasts
 from 1ms to `--max-pause` (1s by default), and `--controller-share` aims them as it does kills. A seed
@@ -87,6 +109,7 @@ violation, and otherwise INCONCLUSIVE. Only `soak run` watches for these. `soak 
   can be logged just ahead of its grant, so about 1 in 1,000 cuts of a sound log is UNSAFE, with a doubt.
 - Log lines have no numbers or checksums, so the only damage that's noticed is what the runner couldn't
   have written. A log that has lost a whole grant line, or had a digit changed, can still be SAFE.
+  Above `begin` or below `finish`, a line that's too damaged to read passes for cover text.
 - A child may end in any way after the run's last SIGTERM. Even a segmentation fault then isn't a doubt.
 - A restarted vehicle that finds itself inside a zone has to log `enter` again before its `exit`.
   Otherwise that `exit` is a doubt.
@@ -133,16 +156,18 @@ socket: `request VEHICLE TICKET ZONE`, which gets `granted EXPIRES` or `refused`
 **The verdict,** for any log. src/checker/rules.stet says what a log's entries mean.
 - It's UNSAFE exactly when the entries show a conflict or a trespass. Otherwise it's SAFE exactly when
   the log is whole, and INCONCLUSIVE if it isn't.
-- A log is **whole** if every line can be read, it runs from one `begin` to one `finish`, and it has
-  no `trouble`. Each process's lines lie between its one `start` and its `end`, both in order and in
-  time. Some vehicle entered a zone. None entered one that it was already in, or left one that it
-  hadn't entered by then. No process was paused when it was paused or killed, or resumed when it
-  wasn't paused.
-- A line is never read as another kind of event, so a grant line is either a grant or a doubt. No
-  grant, release or stay is then lost or made up, except that a release after its process's `end`
-  line frees nothing.
-- A last line that has no line ending may have been cut, so it's a doubt and not an event, unless
-  it's `finish`.
+- A log is **whole** if its entries run from one `begin` to one `finish`, every line between those can
+  be read, and it has no `trouble`. Each process's lines lie between its one `start` and its `end`,
+  both in order and in time. Some vehicle entered a zone. None entered one that it was already in, or
+  left one that it hadn't entered by then. No process was paused when it was paused or killed, or
+  resumed when it wasn't paused.
+- So cover text never changes the verdict, and a log with an entry above its `begin` or below its
+  `finish` is never SAFE.
+- A line is never read as another kind of event, so a grant line between `begin` and `finish` is either
+  a grant or a doubt. No grant, release or stay that's read is then lost or made up, except that a
+  release after its process's `end` line frees nothing.
+- An entry on a last line that has no line ending may have been cut, so it's a doubt and not an event,
+  unless it's `finish`.
 - A process holds a ticket's zone at an instant exactly when some grant of that ticket has begun and
   hasn't expired, and that same process hasn't yet released the ticket. So a killed vehicle, which
   releases nothing more, holds its zones until their last renewals expire.
@@ -195,6 +220,8 @@ is still on its list of processes. That the list is right, and the child has gon
 - The report's words, counts and excerpts, including the seed, which pauses are named and which lines
   are marked, and the command's exit code. The whole checker is also compared with a slow model, on
   generated logs.
+- How many lines of cover text a report counts, which lines of a damaged log those are, and that `run`
+  writes none.
 - That a seed's schedule stays the same from one version to the next, that a longer run only extends
   it, how often it kills and pauses, and carrying out its steps. That no pause is left out needlessly is
   compared with a slow model.
@@ -206,8 +233,9 @@ is still on its list of processes. That the list is right, and the child has gon
 - The built-in controller and vehicles. The controller is also soaked with vehicles that renew their
   grants, in simulation and as real processes. The real ones need python3.
 
-Checked at run time: a zone has some area, a stay has some length, and a child isn't started while its
-last process is still there. A slip in the code would stop the program at one of these.
+Checked at run time: a zone has some area, a stay has some length, a doubt that's found in reading has a
+line, and a child isn't started while its last process is still there. A slip in the code would stop
+the program at one of these.
 
 ## The layers
 | Folder | What it does |
