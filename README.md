@@ -153,16 +153,22 @@ socket: `request VEHICLE TICKET ZONE`, which gets `granted EXPIRES` or `refused`
 `release VEHICLE TICKET ZONE`, which gets no reply.
 
 ## What's proved
-**The verdict,** for any log. src/checker/rules.stet says what a log's entries mean.
+**The verdict,** for any log. An **entry** is a line that reads as one of the log's own, and
+src/checker/rules.stet says what the entries mean.
 - It's UNSAFE exactly when the entries show a conflict or a trespass. Otherwise it's SAFE exactly when
   the log is whole, and INCONCLUSIVE if it isn't.
-- A log is **whole** if its entries run from one `begin` to one `finish`, every line between those can
-  be read, and it has no `trouble`. Each process's lines lie between its one `start` and its `end`,
-  both in order and in time. Some vehicle entered a zone. None entered one that it was already in, or
-  left one that it hadn't entered by then. No process was paused when it was paused or killed, or
-  resumed when it wasn't paused.
-- So cover text never changes the verdict, and a log with an entry above its `begin` or below its
-  `finish` is never SAFE.
+- A log is **whole** if all of these hold:
+  - Its entries run from one `begin` to one `finish`, every line between those can be read, and it has
+    no `trouble`.
+  - Each process's lines lie between its one `start` and its `end`, both in order and in time.
+  - Some vehicle entered a zone. None entered one that it was already in, or left one that it hadn't
+    entered by then.
+  - No `pause` is of a process that's already paused or killed, and every `resume` is of a paused one.
+- So cover text never changes the verdict. An entry above `begin` or below `finish` isn't cover text,
+  and a log that has one is never SAFE.
+- A vehicle's **stay** in a zone lasts from its `enter` to its `exit`. With no `exit`, it lasts until the
+  process's `kill` line, or else its `end` line. If the log stops before that `end`, only the instant of
+  entering counts.
 - A line is never read as another kind of event, so a grant line between `begin` and `finish` is either
   a grant or a doubt. No grant, release or stay that's read is then lost or made up, except that a
   release after its process's `end` line frees nothing.
@@ -175,18 +181,23 @@ socket: `request VEHICLE TICKET ZONE`, which gets `granted EXPIRES` or `refused`
 - The conflicts that are found are exactly the pairs of holds, by different vehicles, that overlap in
   time on zones that share a point of the floor. Each pair is found once.
 - A stay is found to be a trespass exactly if, at some instant of it, the vehicle didn't hold the zone.
-- Two vehicles are never inside zones that intersect, at the same time, without a violation.
+- Two vehicles' stays never overlap in time, on zones that intersect, without a violation.
 - The conflicts and trespasses are those of the same log without its `pause` and `resume` lines.
-- Each violation gets a finding of its own, and each finding is passed on to be printed.
+- Each violation that's found is passed on to be printed, as an item of its own.
 
-The proof begins at the lines that the checker is given, and takes their times, names and numbers as
-the parser reads them. It ends at the verdict and the findings, and not at their words. It can't see
-damage that leaves a whole log.
+These proofs are about the log, and not about the run that wrote it. They take the log's times, names
+and numbers as they're read, and the zones as floor.txt gives them when the log is checked. They don't
+cover the report's words. A damaged log can still be whole, as when it has lost a `grant`, `kill` or
+`trouble` line. And that the runner logs `trouble` whenever a child ends by itself is only tested.
+REVIEWS.md has a case in which it doesn't, and one in which a late `end` line makes up a trespass.
 
-**The schedule,** for any seed and options.
-- Its steps are in order of time. They're a start of each process, a kill for each outage that the
-  seed draws, and a restart for each one that ends within the run. The rest are a step for each pause
-  that it keeps, and a resume for each one that ends within the run, and not in a kill.
+**The schedule,** for any seed and options. This is the plan that `--dry-run` prints. A busy or suspended
+runner takes its steps late, so a real outage or pause can last longer than planned.
+- Its steps are in order of time, and are just these:
+  - a first start of each process
+  - a kill for each outage that the seed draws, and a restart unless the run is over first
+  - each pause that the seed draws and that isn't left out, and a resume unless a kill or the end of
+    the run comes first
 - Each process's starts and kills alternate, beginning with a start. No two of its steps are at the
   same time.
 - The kills and starts are the same, at the same times, with or without pauses.
@@ -204,13 +215,13 @@ that nothing else warns them first, is only tested.
 runner asks no child to stop while it has any marked as paused. That the marks are right, that the
 signals and their lines are sent, and that the processes freeze and go on, is only tested.
 
-**A standstill.** From the entries that it's given, in any order, the idle timer finds exactly whether
-and when more than `--max-idle` passed without one. That the runner gives it every entry, asks it in
-time and then ends the run is only tested.
+**A standstill.** From the `enter` lines that it's given, in any order, the idle timer finds exactly
+whether and when more than `--max-idle` passed without one. That the runner gives it every such line,
+asks it in time and then ends the run is only tested.
 
-**A long grant.** Once a grant of more than 100 leases has been added to the log, so has a `trouble`
-entry, and this rule adds none without one. Its words and place, that it comes once, that the grant
-is kept, and that both reach the file and end the run are only tested.
+**A long grant.** A run that logs a grant of more than 100 leases also logs `trouble`, and a shorter
+grant never causes that. The rest is only tested: what the `trouble` line says, that it comes once and
+right after the grant, that both lines reach the file, and that the run ends.
 
 **The end of a run.** Unless the runner itself crashes or is killed, it doesn't finish while a child
 is still on its list of processes. That the list is right, and the child has gone, is only tested.
