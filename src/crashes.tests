@@ -40,3 +40,51 @@ test "so is one while the runner is suspended across the run's end" with scenari
     expect_all_collected(log())
   })
 }
+
+const tick = 10ms
+
+type Ticks = Int where 0 <= it <= 30
+type Seed = Int where 0 <= it <= 99
+
+table Victim | process: Str   | program: Str | argument: Str {
+  controller | "controller.1" | "boss"       | "--state"
+  first      | "v1.1"         | "cart"       | "v1.1"
+  last       | "v6.1"         | "cart"       | "v6.1"
+  restarted  | "v2.2"         | "cart"       | "v2.2"
+}
+
+// The schedule is too busy for the runner to keep up with, and the runner is suspended once too.
+// The victim only gets to its last words if the runner hasn't killed or stopped it by then.
+test "a run has trouble exactly when a child ended by itself, however far behind the runner is" (
+  seed: Seed,
+  victim: Victim,
+  code: u8,
+  lifetime: Ticks,
+  suspended_at: Ticks,
+  suspended_for: Ticks,
+) with scenarios {
+  with_soak(() => {
+    script = Script { steps: [:sleep(tick * lifetime), :stderr("last words\n")], code }
+    Exec.register_once(victim.program, script, [victim.argument])
+    runner = start_command(
+      "run --out out --seed {seed} --vehicles 6 --duration 100ms {theirs}"
+        + " --kill-every 20ms --max-downtime 5ms --pause-every 20ms --max-pause 10ms"
+    )
+
+    wait(tick * suspended_at)
+    if runner.exit_code() is none {
+      runner.signal(:stop)
+      wait(tick * suspended_for)
+      runner.signal(:cont)
+    }
+
+    expect runner.wait_for_exit(10s) == 3
+    if log().contains(" note last words\n") {
+      expect troubles() == ["{victim.process} trouble ended by itself (exit code {code})"]
+    } else {
+      expect troubles().is_empty()
+    }
+
+    expect_all_collected(log())
+  })
+}

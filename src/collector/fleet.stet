@@ -70,6 +70,7 @@ pub fn Fleet.start(
 pub fn Fleet.kill(edit self, target: Target, edit log: Logbook) {
   // Any other signal could reach a program that has left the child's group, and warn it.
   claim before Exec.signal(_, kind, _) { kind == :kill }
+  claim before Exec.signal(child, _, _) { last Exec.has_ended(child) returned false }
 
   // If it has already ended by itself, `collect` reports that.
   child = @children.child(target) else return
@@ -120,6 +121,7 @@ pub fn Fleet.stop(edit self, target: Target) {
   // A frozen child couldn't act on its SIGTERM, or answer one that does.
   proved require @has_no_pauses()
   claim @has_no_pauses()
+  claim before Children.stop(_, _) { last Exec.has_ended returned false }
 
   edit process = @processes[target]
   if process.fate != :left_alone or not @children.has(target) { return }
