@@ -28,6 +28,7 @@
     same log without its `pause` and `resume` lines.
 12. A line's number in a report is its number in the file, counting cover text.
 13. A log with no cover text gets the report that it did before cover text was allowed.
+14. A run in which a child ended by itself is never SAFE.
 
 ## Other rules
 - The runner defines the protocol and the log's format, and has a controller and vehicles of its own
@@ -51,6 +52,8 @@
 - A grant covers only the zone that it names, and not another that lies inside that one.
 - A run ends early if a child can't be started, ends by itself, or logs a line that isn't an event or
   isn't on the runner's clock. SIGINT, SIGTERM and SIGHUP end it too. The log is checked either way.
+- A child that had gone before its kill or its SIGTERM ended by itself, however far behind the runner
+  is. It isn't killed, paused or stopped, and gets no line for that.
 - A standstill goes by the times on the `enter` lines. So one that's only found afterward, as when the
   runner was suspended, still ends the run, and an entry that's waiting in a pipe counts. The runner
   looks 1 MB ahead in each pipe, which is all that Linux lets one hold by default.

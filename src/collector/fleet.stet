@@ -66,14 +66,20 @@ pub fn Fleet.start(
   }
 }
 
+// `Children` only knows what it saw in its last wait, which may be long ago, so this asks the
+// system. A child that has gone keeps its fate, and `collect` reports that it ended by itself.
+fn Fleet.running_child(self, target: Target) -> exec.ChildId? {
+  child = try @children.child(target)
+  if Exec.has_ended(child) { none } else { child }
+}
+
 // Sends SIGKILL, so the process gets no chance to release anything.
 pub fn Fleet.kill(edit self, target: Target, edit log: Logbook) {
   // Any other signal could reach a program that has left the child's group, and warn it.
   claim before Exec.signal(_, kind, _) { kind == :kill }
   claim before Exec.signal(child, _, _) { last Exec.has_ended(child) returned false }
 
-  // If it has already ended by itself, `collect` reports that.
-  child = @children.child(target) else return
+  child = @running_child(target) else return
   edit process = @processes[target]
   process.fate = :killed
   log.add(process.output.source, :kill)
@@ -89,8 +95,7 @@ pub fn Fleet.kill(edit self, target: Target, edit log: Logbook) {
 pub fn Fleet.pause(edit self, target: Target, edit log: Logbook) {
   claim before Exec.signal(_, kind, is_to_group) { kind == :stop and is_to_group }
 
-  // If it has already ended by itself, `collect` reports that.
-  child = @children.child(target) else return
+  child = @running_child(target) else return
   edit process = @processes[target]
   process.fate = :paused
   sent = Exec.signal(child, :stop, true)
@@ -123,8 +128,8 @@ pub fn Fleet.stop(edit self, target: Target) {
   claim @has_no_pauses()
   claim before Children.stop(_, _) { last Exec.has_ended returned false }
 
+  if @processes[target].fate != :left_alone or @running_child(target) is none { return }
   edit process = @processes[target]
-  if process.fate != :left_alone or not @children.has(target) { return }
   process.fate = :stopped
   @children.stop(target)
 }
