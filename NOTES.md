@@ -29,6 +29,7 @@
 12. A line's number in a report is its number in the file, counting cover text.
 13. A log with no cover text gets the report that it did before cover text was allowed.
 14. A run in which a child ended by itself is never SAFE.
+15. All that a child logs as it shuts down is kept, even if its wrapper script dies first.
 
 ## Other rules
 - The runner defines the protocol and the log's format, and has a controller and vehicles of its own
@@ -54,6 +55,9 @@
   isn't on the runner's clock. SIGINT, SIGTERM and SIGHUP end it too. The log is checked either way.
 - A child that had gone before its kill or its SIGTERM ended by itself, however far behind the runner
   is. It isn't killed, paused or stopped, and gets no line for that.
+- On an idle machine, a child that has crashed or been killed gets its `end` within half a second,
+  even if a process outside the run holds its output open. After a SIGTERM, such output is read until
+  it closes or the five seconds are up, for the sake of rule 15.
 - A standstill goes by the times on the `enter` lines. So one that's only found afterward, as when the
   runner was suspended, still ends the run, and an entry that's waiting in a pipe counts. The runner
   looks 1 MB ahead in each pipe, which is all that Linux lets one hold by default.

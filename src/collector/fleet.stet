@@ -10,6 +10,11 @@ import ./output { Output }
 // How long a child has to go, after a scheduled kill or the SIGTERM at the end of a run.
 const grace = 5s
 
+// A process outside the run may keep a child's streams open for good. So once a child has crashed
+// or been killed, they're emptied and only read for this long. One that's stopped gets its whole
+// grace, since it may be shutting down through that process.
+const read_after = 100ms
+
 // What the runner has done to a process.
 type Fate = left_alone | paused | killed | stopped
 
@@ -59,9 +64,8 @@ pub fn Fleet.start(
     group: :tree(0s),
   }
 
-  if not @children.add(target, exec.start(command_for(source), options), stop: exec.StopOptions {
-    grace,
-  }) {
+  stop = exec.StopOptions { grace, read_after }
+  if not @children.add(target, exec.start(command_for(source), options), stop: stop) {
     panic("a target has one process at a time")
   }
 }
