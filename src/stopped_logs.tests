@@ -1,0 +1,135 @@
+// These tests check saved logs that have `stop` lines.
+import server/scenarios
+import ./saved_logs { expect_report }
+
+test "a stay with no exit ends at the stop, however late the end is" with scenarios {
+  expect_report(
+    """
+      0 runner begin 42 --vehicles 2
+      1 controller.1 start
+      2 v1.1 start
+      3 v2.1 start
+      100 controller.1 grant v1.1 1 dock 600
+      110 v1.1 enter dock
+      600 v1.1 stop
+      600 v2.1 stop
+      700 controller.1 grant v2.1 1 ramp 900
+      710 v2.1 enter ramp
+      2000 v1.1 end signal 15
+      2000 v2.1 end signal 9
+      2005 controller.1 stop
+      2010 controller.1 end signal 15
+      2010 runner finish
+
+      """,
+    0,
+    """
+      Checked 2 grants, 2 entries, 0 vehicle kills, 0 controller kills.
+      Run with --seed 42 --vehicles 2
+      SAFE: 0 conflicts, 0 trespasses, 0 doubts
+
+      """,
+  )
+}
+
+test "a stop excuses no trespass before it, nor one that lasts until an exit" with scenarios {
+  expect_report(
+    """
+      0 runner begin 42 --vehicles 2
+      1 controller.1 start
+      2 v1.1 start
+      3 v2.1 start
+      100 controller.1 grant v1.1 1 dock 300
+      110 v1.1 enter dock
+      300 controller.1 grant v2.1 1 ramp 800
+      310 v2.1 enter ramp
+      400 v1.1 stop
+      401 v2.1 stop
+      900 v2.1 exit ramp
+      2000 v1.1 end signal 15
+      2000 v2.1 end exit code 0
+      2005 controller.1 stop
+      2010 controller.1 end signal 15
+      2020 runner finish
+
+      """,
+    1,
+    """
+      TRESPASS (seed 42): v1.1 was inside dock without a grant at 0.000300s
+        It was inside from 0.000110s to 0.000400s.
+        v1.1 held dock from 0.000100s until its grant expired at 0.000300s.
+           3  2 v1.1 start
+           4  3 v2.1 start
+        >  5  100 controller.1 grant v1.1 1 dock 300
+        >  6  110 v1.1 enter dock
+           7  300 controller.1 grant v2.1 1 ramp 800
+           8  310 v2.1 enter ramp
+        >  9  400 v1.1 stop
+          10  401 v2.1 stop
+          11  900 v2.1 exit ramp
+
+      TRESPASS (seed 42): v2.1 was inside ramp without a grant at 0.000800s
+        It was inside from 0.000310s to 0.000900s.
+        v2.1 held ramp from 0.000300s until its grant expired at 0.000800s.
+           5  100 controller.1 grant v1.1 1 dock 300
+           6  110 v1.1 enter dock
+        >  7  300 controller.1 grant v2.1 1 ramp 800
+        >  8  310 v2.1 enter ramp
+           9  400 v1.1 stop
+          10  401 v2.1 stop
+        > 11  900 v2.1 exit ramp
+          12  2000 v1.1 end signal 15
+          13  2000 v2.1 end exit code 0
+
+      Checked 2 grants, 2 entries, 0 vehicle kills, 0 controller kills.
+      Run with --seed 42 --vehicles 2
+      UNSAFE: 0 conflicts, 2 trespasses, 0 doubts
+
+      """,
+  )
+}
+
+test "a stop frees nothing, and isn't counted or described as a kill" with scenarios {
+  expect_report(
+    """
+      0 runner begin 42 --vehicles 2
+      1 controller.1 start
+      2 v1.1 start
+      3 v2.1 start
+      100 controller.1 grant v1.1 1 dock 600
+      110 v1.1 enter dock
+      200 v1.1 stop
+      201 v2.1 stop
+      210 v1.1 end signal 15
+      300 controller.1 grant v2.1 1 ramp 800
+      400 v2.1 release 1 ramp
+      2000 v2.1 end exit code 0
+      2005 controller.1 stop
+      2010 controller.1 end signal 15
+      2020 runner finish
+
+      """,
+    1,
+    """
+      CONFLICT (seed 42): v1.1 and v2.1 held the same floor from 0.000300s to 0.000400s
+        v1.1 held dock from 0.000100s until its grant expired at 0.000600s.
+        v2.1 held ramp from 0.000300s until it released it at 0.000400s.
+           3  2 v1.1 start
+           4  3 v2.1 start
+        >  5  100 controller.1 grant v1.1 1 dock 600
+           6  110 v1.1 enter dock
+           7  200 v1.1 stop
+           8  201 v2.1 stop
+           9  210 v1.1 end signal 15
+        > 10  300 controller.1 grant v2.1 1 ramp 800
+        > 11  400 v2.1 release 1 ramp
+          12  2000 v2.1 end exit code 0
+          13  2005 controller.1 stop
+
+      Checked 2 grants, 1 entry, 0 vehicle kills, 0 controller kills.
+      Run with --seed 42 --vehicles 2
+      UNSAFE: 1 conflict, 0 trespasses, 0 doubts
+
+      """,
+  )
+}
