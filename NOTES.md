@@ -64,6 +64,7 @@
 - A grant of more than 100 leases is trouble even while the children are being stopped, and even if it
   holds nothing. The limit goes by `--lease` exactly, and not by the whole milliseconds of `--lease-ms`.
 - Vehicles are stopped before the controller, so that they can release their zones.
+- The runner logs `stop` just before it sends a child SIGTERM, and nobody else may log that.
 - A kill is SIGKILL, and also ends whatever the child started, with no warning. One that's drawn for
   something that's already down is left out of the schedule.
 - A pause is left out of the schedule if its process is down or paused, or has another step at that

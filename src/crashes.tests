@@ -85,6 +85,7 @@ test "a run has trouble exactly when a child ended by itself, however far behind
       expect troubles().is_empty()
     }
 
+    expect log().count(" stop\n") == Exec.signals.count(kind => kind == :term)
     expect_all_collected(log())
   })
 }

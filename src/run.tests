@@ -60,6 +60,23 @@ test "a signal ends the run in good order, and what was logged is checked" with 
   })
 }
 
+test "each SIGTERM is logged as it's sent, and the controller's comes last" with scenarios {
+  with_soak(() => {
+    Exec.register("stubborn", Script { steps: [:sleep(1h)], ignores_signals: true })
+    _ = run_command(
+      "run --out out --vehicles 2 --duration 1s --kill-every 1h --seed 1 --vehicle stubborn"
+    )
+    times = log().lines().map(line => line.cut(' ').0.to_int() else panic("not a time"))
+    var stops = List<Text>()
+    for index, line in log().lines() {
+      [_, process, "stop"] = line.words().list() else continue
+      stops.push("{process} at {(times[index] - times[0]) / 1_000_000}s")
+    }
+
+    expect stops == ["v1.1 at 1s", "v2.1 at 1s", "controller.1 at 6s"]
+  })
+}
+
 test "a child that ignores SIGTERM is killed, and its last words are kept" with scenarios {
   with_soak(() => {
     Exec.register("stubborn", Script {

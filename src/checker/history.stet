@@ -215,7 +215,7 @@ fn Reader.add(edit self, entry: Entry) {
       @section = :below
       @extent.has_finish = true
     }
-    :enter(_) | :exit(_) | :kill | :pause | :resume | :end(_) | :note(_) => {}
+    :enter(_) | :exit(_) | :kill | :stop | :pause | :resume | :end(_) | :note(_) => {}
   }
 }
 

@@ -126,7 +126,7 @@ pub fn Fleet.resume(edit self, target: Target, edit log: Logbook) {
 }
 
 // Asks the process to end, unless it's ending already.
-pub fn Fleet.stop(edit self, target: Target) {
+pub fn Fleet.stop(edit self, target: Target, edit log: Logbook) {
   // A frozen child couldn't act on its SIGTERM, or answer one that does.
   proved require @has_no_pauses()
   claim @has_no_pauses()
@@ -135,6 +135,7 @@ pub fn Fleet.stop(edit self, target: Target) {
   if @processes[target].fate != :left_alone or @running_child(target) is none { return }
   edit process = @processes[target]
   process.fate = :stopped
+  log.add(process.output.source, :stop)
   @children.stop(target)
 }
 

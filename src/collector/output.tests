@@ -33,7 +33,7 @@ test "an unfinished last line is an event, unless a kill may have cut it" {
 }
 
 test "any other line is trouble" {
-  line = each("hello", "enter A1", "20 enter B1", "20 kill", "20 grant v1.2 1 A1 90")
+  line = each("hello", "enter A1", "20 enter B1", "20 kill", "20 stop", "20 grant v1.2 1 A1 90")
   expect logged(:output, ["{line}\n"])
     == "50 v1.2 trouble wrote a line that isn't an event: {line}\n"
 }

@@ -145,6 +145,6 @@ fn Soak.stop(edit self, targets: [Target]) {
     if @fleet.has(target) { (old @fleet).has(target) and not targets.has(target) }
   }
 
-  for target in targets { @fleet.stop(target) }
+  for target in targets { @fleet.stop(target, edit @log) }
   while targets.any(target => @fleet.has(target)) { @collect(forever) }
 }

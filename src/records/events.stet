@@ -24,6 +24,7 @@ pub type Event =
   | begin(seed: u64, options: Text)
   | start
   | kill
+  | stop  // The process was sent SIGTERM.
   | pause
   | resume
   | end(Text)      // The process is gone, and all of its output has been read.
@@ -74,6 +75,7 @@ spec fn keyword(event: Event) -> Str {
     :begin(_, _) => "begin"
     :start => "start"
     :kill => "kill"
+    :stop => "stop"
     :pause => "pause"
     :resume => "resume"
     :end(_) => "end"
@@ -123,6 +125,7 @@ fn parse_event(text: Str, source: Source, floor: Floor) -> Event? {
     (:runner, "finish", none) => :finish
     (:controller(_) | :vehicle(_), "start", none) => :start
     (:controller(_) | :vehicle(_), "kill", none) => :kill
+    (:controller(_) | :vehicle(_), "stop", none) => :stop
     (:controller(_) | :vehicle(_), "pause", none) => :pause
     (:controller(_) | :vehicle(_), "resume", none) => :resume
     (:controller(_) | :vehicle(_), "end", some(how)) => :end(how)
@@ -155,6 +158,7 @@ pub fn Event.text(self, floor: Floor) -> Text {
     :begin(seed, options) => "begin {seed} {one_line(options)}"
     :start => "start"
     :kill => "kill"
+    :stop => "stop"
     :pause => "pause"
     :resume => "resume"
     :end(how) => "end {one_line(how)}"

@@ -15,6 +15,8 @@ test "each kind of line reads back as it was written" {
     "7 v7.2 pause",
     "7 controller.1 resume",
     "8 v7.2 kill",
+    "8 v7.2 stop",
+    "8 controller.1 stop",
     "9 v7.2 end killed by signal 9",
     "10 runner trouble stopped early",
     "11 runner finish",
@@ -42,6 +44,8 @@ test "a line that isn't an event of its source is refused" {
     "4 controller.1 grant v7.2 15 ramp",
     "4 controller.1 release 15 ramp",
     "4 runner kill",
+    "4 runner stop",
+    "4 v7.2 stop now",
     "4 runner pause",
     "4 v7.2 resume now",
   )
@@ -49,7 +53,7 @@ test "a line that isn't an event of its source is refused" {
 }
 
 test "a child can't log what only the runner may" {
-  text = each("start", "kill", "end exit code 0", "trouble none", "finish", "begin 1 x")
+  text = each("start", "kill", "stop", "end exit code 0", "trouble none", "finish", "begin 1 x")
   expect parse_child_event(text, :controller(1), docks()) is none
 }
 
