@@ -31,9 +31,21 @@ test "a stay with no exit ends at the kill, or else when the process does" {
   expect stays("10 v1.1 enter dock") == [(10, 90)]
 }
 
+test "it ends at the first kill or stop, even if the log never gets to the process's end" {
+  halts = "30 v1.1 {each("kill", "stop")}\n{each(20, 40)} v1.1 {each("kill", "stop", "note a")}"
+  lines = "10 v1.1 enter dock\n{halts}\n{each("90 v1.1 end gone", "")}"
+  expect read(lines.lines()).stays.map(stay => (stay.from, stay.to, stay.last_line))
+    == [(10, 30, 2)]
+}
+
+test "a stay with an exit lasts until then, despite a kill or a stop" {
+  expect stays("10 v1.1 enter dock\n30 v1.1 {each("kill", "stop")}\n40 v1.1 exit dock")
+    == [(10, 40)]
+}
+
 test "an entry counts even if it's at the exit's time, or just after the kill's" {
   expect stays("10 v1.1 enter dock\n10 v1.1 exit dock") == [(10, 11)]
-  expect stays("30 v1.1 kill\n31 v1.1 enter dock") == [(31, 32)]
+  expect stays("30 v1.1 {each("kill", "stop")}\n31 v1.1 enter dock") == [(31, 32)]
 }
 
 test "a line that makes no sense is a doubt, at that line" {

@@ -16,6 +16,7 @@ type Step =
   | release(vehicle: Number, ticket: Number, place: Place)
   | move(vehicle: Number, place: Place)  // It enters, or exits if it's inside.
   | restart(vehicle: Number)
+  | stop(vehicle: Number)     // It may still move, but it's never restarted.
   | freeze(vehicle: Number?)  // It, or else the controller, is paused, or resumed if it's paused.
 
 data Ticket { vehicle: Int, life: Int, number: Int, place: Place }
@@ -33,6 +34,9 @@ type Model {
   released: Set<Ticket> = Set(),
   inside: Set<(Int, Place)> = Set(),
   just_entered: Set<(Int, Place)> = Set(),
+  stopped: Set<Int> = Set(),
+  // Where a stopped vehicle has had no grant. That's a trespass if it lives to log its exit.
+  overdue: Set<(Int, Place)> = Set(),
   paused: Set<Text> = Set(),
   has_entry: Bool = false,
   has_conflict: Bool = false,
@@ -57,7 +61,15 @@ fn Model.tick(edit self) {
     }
   }
 
-  if @inside.union(@just_entered).any(spot => not held.has(spot)) { @has_trespass = true }
+  for spot in @inside.union(@just_entered) {
+    if held.has(spot) { continue }
+    if @stopped.has(spot.0) and not @just_entered.has(spot) {
+      @overdue.add(spot)
+    } else {
+      @has_trespass = true
+    }
+  }
+
   @just_entered = Set()
   @now += 1
 }
@@ -76,13 +88,15 @@ fn Model.apply(edit self, step: Step) {
     :move(vehicle, place) => if @inside.has((vehicle, place)) {
       @log("{@name(vehicle)} exit {place.name}")
       @inside.swap_remove((vehicle, place))
+      if @overdue.has((vehicle, place)) { @has_trespass = true }
     } else {
       @log("{@name(vehicle)} enter {place.name}")
       @inside.add((vehicle, place))
       @just_entered.add((vehicle, place))
       @has_entry = true
     }
-    :restart(vehicle) => {
+    :stop(vehicle) => if @stopped.add(vehicle) { @log("{@name(vehicle)} stop") }
+    :restart(vehicle) => if not @stopped.has(vehicle) {
       @log("{@name(vehicle)} kill")
       @log("{@name(vehicle)} end signal 9")
       @inside.retain(((who, _)) => who != vehicle)

@@ -4,7 +4,7 @@ import records/floor { Floor, Zone }
 import ./holds { Request, is_same_ticket }
 import ./pauses { is_possible_pause_or_resume }
 import ./roster { has_ended, has_every_end, is_within_life }
-import ./whereabouts { has_ended_stay, inside_since, is_inside, is_possible_move, killed_at }
+import ./whereabouts { halted_at, has_ended_stay, inside_since, is_inside, is_possible_move }
 
 pub spec fn log_grants(log: [Entry], request: Request, time: Int) -> Bool {
   any entry in log {
@@ -230,7 +230,7 @@ proof fn pauses_change_no_hold(log: [Entry], request: Request, time: Int) {
 proof fn pauses_change_no_stay(log: [Entry], vehicle: VehicleId, zone: Zone, time: Int) {
   spec plain = without_pauses(log)
   claim inside_since(log, vehicle, zone) == inside_since(plain, vehicle, zone)
-  claim killed_at(log, :vehicle(vehicle)) == killed_at(plain, :vehicle(vehicle))
+  claim halted_at(log, :vehicle(vehicle)) == halted_at(plain, :vehicle(vehicle))
   claim has_ended_stay(log, vehicle, zone, time) == has_ended_stay(plain, vehicle, zone, time)
 
   if not log.is_empty() {

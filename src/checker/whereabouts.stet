@@ -28,16 +28,18 @@ pub spec fn inside_since(log: [Entry], vehicle: VehicleId, zone: Zone) -> Time? 
   if earlier is none and enters(last, vehicle, zone) { last.at } else { earlier }
 }
 
-pub spec fn killed_at(log: [Entry], source: Source) -> Time? {
+// A process is halted by its first `kill` or `stop` line.
+pub spec fn halted_at(log: [Entry], source: Source) -> Time? {
   last = log.last() else return none
-  if last.source == source and last.event is :kill { return last.at }
-  killed_at(log[..log.size - 1], source)
+  earlier = halted_at(log[..log.size - 1], source)
+  if earlier is none and last.source == source and last.event is :kill | :stop { return last.at }
+  earlier
 }
 
-// Whether `next` ends a stay that includes `time`. A stay with no exit lasts until the process's
-// kill, or else its end.
+// Whether `next` ends a stay that includes `time`. A stay with no exit lasts until the process is
+// halted, or else until its end.
 spec fn ends_stay(log: [Entry], next: Entry, vehicle: VehicleId, zone: Zone, time: Int) -> Bool {
-  to = if next.event is :end(_) { killed_at(log, next.source) else next.at } else { next.at }
+  to = if next.event is :end(_) { halted_at(log, next.source) else next.at } else { next.at }
   leaves(next, vehicle, zone)
     and inside_since(log, vehicle, zone) is some(from)
     and (time == from or from <= time < to)
@@ -50,10 +52,11 @@ pub spec fn has_ended_stay(log: [Entry], vehicle: VehicleId, zone: Zone, time: I
 }
 
 // The rule: a process is inside a zone from when it enters until it leaves. If the log stops first,
-// only the instant of entering is known.
+// it's inside until it was halted, or else only the instant of entering is known.
 pub spec fn is_inside(log: [Entry], vehicle: VehicleId, zone: Zone, time: Int) -> Bool {
   has_ended_stay(log, vehicle, zone, time)
-    or (inside_since(log, vehicle, zone) is some(from) and from == time)
+    or (inside_since(log, vehicle, zone) is some(from)
+      and (time == from or from <= time < (halted_at(log, :vehicle(vehicle)) else from)))
 }
 
 // A process enters only a zone that it isn't in, and exits only one that it entered by then.
@@ -91,7 +94,7 @@ pub type Whereabouts {
   stays: List<Stay> = [],
   pub readonly log: ProofOnly<List<Entry>> = proof_only([]),
 }
-  claim every source: Source { @kills.get(source)?.at == killed_at(@log, source) }
+  claim every source: Source { @kills.get(source)?.at == halted_at(@log, source) }
   claim every vehicle: VehicleId { are_visits_of(@visits.get(vehicle) else [], vehicle, @log) }
   claim every vehicle: VehicleId {
     every zone: Zone {
@@ -215,6 +218,17 @@ pub proof fn entering_counts(log: [Entry], i: Int, vehicle: VehicleId, zone: Zon
         and log[i].at <= time < log[j].at
         and every entry in log[i + 1..j] { not leaves(entry, vehicle, zone) } {
       is_inside(log, vehicle, zone, time)
+    }
+  }
+}
+
+// The opposite harm: however late a process's end is, it isn't inside a zone after it was halted,
+// unless it says so itself.
+pub proof fn a_late_end_lengthens_no_stay(log: [Entry], vehicle: VehicleId, zone: Zone, time: Int) {
+  require halted_at(log, :vehicle(vehicle)) is some(halt) and halt <= time
+  claim every end: Entry {
+    if end.event is :end(_) and is_inside(log + [end], vehicle, zone, time) {
+      has_ended_stay(log, vehicle, zone, time) or inside_since(log, vehicle, zone) == time
     }
   }
 }
