@@ -37,7 +37,9 @@
 - Only the vehicle process that got a grant can end its hold early. A controller that frees a killed
   vehicle's zone is the bug to be caught, so it isn't believed, and nor is the vehicle's next process.
 - A killed vehicle is taken to have been cleared away when its hold runs out. So it isn't reported for
-  never logging an exit.
+  never logging an exit. Nor is one that's stopped.
+- A `stop` frees nothing, and isn't counted or described as a kill. A log needn't have any.
+- A `kill` or `stop` that follows its process's `end` doesn't move a stay that the `end` has ended.
 - A hold or a stay doesn't include its last instant, so one may begin just as another ends. A stay
   always includes the instant of entering.
 - A vehicle is the same one after a restart. It can't conflict with itself, and a grant to its earlier

@@ -62,6 +62,7 @@ pub type Reader {
   run: Run? = none,
   grants: List<Grant> = [],
   releases: List<Release> = [],
+  kills: Map<Source, Mark> = Map(),
   controller_starts: List<Mark> = [],
   doubts: List<Doubt> = [],
   pub readonly line_count: Size = 0,
@@ -209,13 +210,14 @@ fn Reader.add(edit self, entry: Entry) {
       }
     }
     :start => if source is :controller(_) { @controller_starts.push(Mark { at, line }) }
+    :kill => @kills[source] = Mark { at, line }
     :trouble(what) =>
       @doubts.push(Doubt { reason: "{source} {printf.replace_control_chars(what)}", line })
     :finish => {
       @section = :below
       @extent.has_finish = true
     }
-    :enter(_) | :exit(_) | :kill | :stop | :pause | :resume | :end(_) | :note(_) => {}
+    :enter(_) | :exit(_) | :stop | :pause | :resume | :end(_) | :note(_) => {}
   }
 }
 
@@ -230,7 +232,6 @@ pub fn Reader.close(take self) -> History {
   claim result.text_places == old @text_places and identical(result.floor, old @floor)
 
   spec log = @log
-  kills = copy @whereabouts.kills
   stays = (take @whereabouts).into_stays()
   var doubts = take @doubts
   if @run is none {
@@ -262,7 +263,7 @@ pub fn Reader.close(take self) -> History {
     grants: @grants,
     releases: @releases,
     stays,
-    kills,
+    kills: @kills,
     controller_starts: @controller_starts,
     vehicle_pause_lines: @pauses.vehicle_lines,
     controller_pause_lines: @pauses.controller_lines,

@@ -89,12 +89,12 @@ pub spec fn are_stays_of(stays: [Stay], log: [Entry]) -> Bool {
 data Visit { zone: Zone, entered: Mark }
 
 pub type Whereabouts {
-  pub readonly kills: Map<Source, Mark> = Map(),
+  halts: Map<Source, Mark> = Map(),
   visits: Map<VehicleId, List<Visit>> = Map(),
   stays: List<Stay> = [],
   pub readonly log: ProofOnly<List<Entry>> = proof_only([]),
 }
-  claim every source: Source { @kills.get(source)?.at == halted_at(@log, source) }
+  claim every source: Source { @halts.get(source)?.at == halted_at(@log, source) }
   claim every vehicle: VehicleId { are_visits_of(@visits.get(vehicle) else [], vehicle, @log) }
   claim every vehicle: VehicleId {
     every zone: Zone {
@@ -127,7 +127,7 @@ pub fn Whereabouts.add(edit self, entry: Entry, line: Int) -> Problem? {
 
   @log = proof_only(@log + [entry])
   mark = Mark { at: entry.at, line }
-  if entry.event is :kill { @kills[entry.source] = mark }
+  if entry.event is :kill | :stop and not @halts.has(entry.source) { @halts[entry.source] = mark }
   :vehicle(vehicle) = entry.source else return none
 
   match entry.event {
@@ -142,9 +142,9 @@ pub fn Whereabouts.add(edit self, entry: Entry, line: Int) -> Problem? {
       @stays.push(visit.until(mark, vehicle))
       if mark.at < visit.entered.at { return :left_too_early }
     }
-    // A killed vehicle's stays end at the kill, though its holds don't.
+    // A halted vehicle's stays end there and then, though its holds don't.
     :end(_) => if @visits.swap_remove(vehicle) is some(visits) {
-      add_stays(edit @stays, vehicle, visits, @kills.get(entry.source) else mark)
+      add_stays(edit @stays, vehicle, visits, @halts.get(entry.source) else mark)
     }
     else => {}
   }
@@ -186,10 +186,10 @@ fn add_stays(edit stays: List<Stay>, vehicle: VehicleId, visits: [Visit], last: 
 pub fn Whereabouts.into_stays(take self) -> List<Stay> {
   claim are_stays_of(result, old @log)
 
-  Whereabouts { visits: unfinished, stays: ended, log, .. } = take self
+  Whereabouts { halts, visits: unfinished, stays: ended, log } = take self
   var stays = ended
 
-  // Nothing says how long these went on, but the entries can still be checked.
+  // Only a kill or a stop says how long these went on, but the entries can still be checked.
   for vehicle, visits in unfinished {
     invariant every who: VehicleId {
       every zone: Zone {
@@ -198,12 +198,12 @@ pub fn Whereabouts.into_stays(take self) -> List<Stay> {
             == (has_ended_stay(log, who, zone, time)
               or (not _rest.has(who)
                 and inside_since(log, who, zone) is some(from)
-                and from == time))
+                and (time == from or from <= time < (halted_at(log, :vehicle(who)) else from))))
         }
       }
     }
 
-    add_stays(edit stays, vehicle, visits, none)
+    add_stays(edit stays, vehicle, visits, halts.get(:vehicle(vehicle)))
   }
 
   stays
@@ -219,6 +219,35 @@ pub proof fn entering_counts(log: [Entry], i: Int, vehicle: VehicleId, zone: Zon
         and every entry in log[i + 1..j] { not leaves(entry, vehicle, zone) } {
       is_inside(log, vehicle, zone, time)
     }
+  }
+
+  a_stay_lasts_until_it_is_left(log, i, vehicle, zone, time)
+}
+
+proof fn a_stay_lasts_until_it_is_left(
+  log: [Entry],
+  i: Int,
+  vehicle: VehicleId,
+  zone: Zone,
+  time: Int,
+) {
+  require 0 <= i < log.size, enters(log[i], vehicle, zone), is_possible_move(log[..i], log[i])
+  claim if every entry in log[i + 1..] { not leaves(entry, vehicle, zone) } {
+    inside_since(log, vehicle, zone) == log[i].at
+  } else {
+    has_ended_stay(log, vehicle, zone, log[i].at)
+  }
+
+  claim every j in i + 1..log.size {
+    if log[j] == Entry { ..log[j], source: :vehicle(vehicle), event: :exit(zone) }
+        and log[i].at <= time < log[j].at
+        and every entry in log[i + 1..j] { not leaves(entry, vehicle, zone) } {
+      has_ended_stay(log, vehicle, zone, time)
+    }
+  }
+
+  if i < log.size - 1 {
+    a_stay_lasts_until_it_is_left(log[..log.size - 1], i, vehicle, zone, time)
   }
 }
 
