@@ -1,6 +1,7 @@
 // These tests run `soak check` on logs that the runner couldn't have written.
 import server/scenarios { CommandResult, run_command, write_file }
 import ./main
+import ./saved_logs { expect_report }
 
 fn check(log: Str) -> CommandResult {
   var result = CommandResult {}
@@ -136,4 +137,148 @@ test "the runner's last line needs no ending" with scenarios {
 test "an editor's line endings and byte-order mark aren't damage" with scenarios {
   edited = "\u{feff}" + easily_misread.replace("\n", "\r\n")
   expect check(edited) == check(easily_misread)
+}
+
+test "a restart whose kill line is lost is a doubt" with scenarios {
+  expect_report(
+    """
+      0 runner begin 42 --vehicles 2
+      1 controller.1 start
+      2 v1.1 start
+      3 v2.1 start
+      100 controller.1 grant v1.1 1 dock 600
+      110 v1.1 enter dock
+      190 v1.1 exit dock
+      200 v1.1 release 1 dock
+      310 v1.1 end signal 9
+      400 v1.2 start
+      2000 v1.2 end exit code 0
+      2000 v2.1 end exit code 0
+      2010 controller.1 end signal 15
+      2020 runner finish
+
+      """,
+    3,
+    """
+      DOUBT (seed 42): v1.2 started out of turn
+           8  200 v1.1 release 1 dock
+           9  310 v1.1 end signal 9
+        > 10  400 v1.2 start
+          11  2000 v1.2 end exit code 0
+          12  2000 v2.1 end exit code 0
+
+      Checked 1 grant, 1 entry, 0 vehicle kills, 0 controller kills.
+      Run with --seed 42 --vehicles 2
+      INCONCLUSIVE: 0 conflicts, 0 trespasses, 1 doubt
+
+      """,
+  )
+}
+
+test "two controllers at once are a doubt" with scenarios {
+  expect_report(
+    """
+      0 runner begin 42 --vehicles 2
+      1 controller.1 start
+      2 v1.1 start
+      3 v2.1 start
+      100 controller.1 grant v1.1 1 dock 600
+      110 v1.1 enter dock
+      190 v1.1 exit dock
+      200 v1.1 release 1 dock
+      300 controller.1 kill
+      400 controller.2 start
+      410 controller.1 end signal 9
+      2000 v1.1 end exit code 0
+      2000 v2.1 end exit code 0
+      2010 controller.2 end signal 15
+      2020 runner finish
+
+      """,
+    3,
+    """
+      DOUBT (seed 42): controller.2 started out of turn
+           8  200 v1.1 release 1 dock
+           9  300 controller.1 kill
+        > 10  400 controller.2 start
+          11  410 controller.1 end signal 9
+          12  2000 v1.1 end exit code 0
+
+      Checked 1 grant, 1 entry, 0 vehicle kills, 1 controller kill.
+      Run with --seed 42 --vehicles 2
+      INCONCLUSIVE: 0 conflicts, 0 trespasses, 1 doubt
+
+      """,
+  )
+}
+
+test "a second kill is a doubt, and lengthens no stay" with scenarios {
+  expect_report(
+    """
+      0 runner begin 42 --vehicles 2
+      1 controller.1 start
+      2 v1.1 start
+      3 v2.1 start
+      100 controller.1 grant v1.1 1 dock 600
+      110 v1.1 enter dock
+      200 v1.1 kill
+      700 v1.1 kill
+      710 v1.1 end signal 9
+      2000 v2.1 end exit code 0
+      2010 controller.1 end signal 15
+      2020 runner finish
+
+      """,
+    3,
+    """
+      DOUBT (seed 42): v1.1 was killed or stopped twice
+           6  110 v1.1 enter dock
+           7  200 v1.1 kill
+        >  8  700 v1.1 kill
+           9  710 v1.1 end signal 9
+          10  2000 v2.1 end exit code 0
+
+      Checked 1 grant, 1 entry, 1 vehicle kill, 0 controller kills.
+      Run with --seed 42 --vehicles 2
+      INCONCLUSIVE: 0 conflicts, 0 trespasses, 1 doubt
+
+      """,
+  )
+}
+
+test "a late beginning and an early finish are a doubt each" with scenarios {
+  expect_report(
+    """
+      2 runner begin 42 --vehicles 2
+      1 controller.1 start
+      2 v1.1 start
+      3 v2.1 start
+      100 controller.1 grant v1.1 1 dock 600
+      110 v1.1 enter dock
+      190 v1.1 exit dock
+      200 v1.1 release 1 dock
+      2000 v1.1 end exit code 0
+      2000 v2.1 end exit code 0
+      2010 controller.1 end signal 15
+      2009 runner finish
+
+      """,
+    3,
+    """
+      DOUBT (seed 42): the run begins too late
+        >  1  2 runner begin 42 --vehicles 2
+           2  1 controller.1 start
+           3  2 v1.1 start
+
+      DOUBT (seed 42): the run finishes too early
+          10  2000 v2.1 end exit code 0
+          11  2010 controller.1 end signal 15
+        > 12  2009 runner finish
+
+      Checked 1 grant, 1 entry, 0 vehicle kills, 0 controller kills.
+      Run with --seed 42 --vehicles 2
+      INCONCLUSIVE: 0 conflicts, 0 trespasses, 2 doubts
+
+      """,
+  )
 }
