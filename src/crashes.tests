@@ -85,6 +85,8 @@ test "a run has trouble exactly when a child ended by itself, however far behind
       expect troubles().is_empty()
     }
 
+    // The only other doubt is that no vehicle entered a zone.
+    expect runner.stdout().count("DOUBT") == troubles().size + 1
     expect log().count(" stop\n") == Exec.signals.count(kind => kind == :term)
     expect_all_collected(log())
   })

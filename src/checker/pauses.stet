@@ -10,7 +10,7 @@ pub table Problem | text: Str {
   not_paused      | "was resumed when it wasn't paused"
 }
 
-spec fn was_killed(log: [Entry], source: Source) -> Bool {
+pub spec fn was_killed(log: [Entry], source: Source) -> Bool {
   any entry in log { entry.source == source and entry.event is :kill }
 }
 

@@ -1,9 +1,11 @@
 // What a log means, in terms of its entries alone. The checker is proved to follow these rules.
 import records/events { Entry, Source, VehicleId }
 import records/floor { Floor, Zone }
+import ./bounds { is_within_run }
 import ./holds { Request, is_same_ticket }
 import ./pauses { is_possible_pause_or_resume }
 import ./roster { has_ended, has_every_end, is_within_life }
+import ./turns { is_in_turn }
 import ./whereabouts { halted_at, has_ended_stay, inside_since, is_inside, is_possible_move }
 
 pub spec fn log_grants(log: [Entry], request: Request, time: Int) -> Bool {
@@ -73,7 +75,9 @@ spec fn can_follow(log: [Entry], next: Entry) -> Bool {
   (next.event is :begin(_, _)) == log.is_empty()
     and next.event is not :trouble(_)
     and (every entry in log { entry.event != :finish })
+    and is_within_run(log, next)
     and is_within_life(log, next)
+    and is_in_turn(log, next)
     and is_possible_move(log, next)
     and is_possible_pause_or_resume(log, next)
 }
