@@ -16,8 +16,8 @@
    The same options give the same pauses.
 6. When a run ends, however it ends, no child is left frozen or running, and all that each one logged
    is kept.
-7. A run whose logs are damaged, cut short or empty is never called safe. This covers only damage
-   that the runner couldn't have written. Cover text isn't damage.
+7. A run whose logs are damaged, cut short or empty is never called safe. This covers only the damage
+   that README.md lists. Cover text isn't damage.
 8. A process holds a ticket's zone at an instant exactly when some grant of that ticket has begun and
    hasn't expired, and the process hasn't yet released the ticket.
 9. A new run in which no vehicle entered a zone for longer than `--max-idle`, or which had a grant of
@@ -27,9 +27,11 @@
 11. A pause never excuses a violation or makes one up: the conflicts and trespasses are those of the
     same log without its `pause` and `resume` lines.
 12. A line's number in a report is its number in the file, counting cover text.
-13. A log with no cover text gets the report that it did before cover text was allowed.
+13. The rules for cover text change nothing in the report of a log that has none.
 14. A run in which a child ended by itself is never SAFE.
 15. All that a child logs as it shuts down is kept, even if its wrapper script dies first.
+16. A log that the runner wrote is never doubted for a start out of turn, a second kill or stop, a late
+    `begin` or an early `finish`.
 
 ## Other rules
 - The runner defines the protocol and the log's format, and has a controller and vehicles of its own
@@ -100,6 +102,9 @@
 - A process's lines lie between its `start` and its `end`, both in the log's order and in time. Any
   other is a doubt. A release that follows the `end` line frees nothing, but a grant or an entry there
   is still checked. A release between the `kill` and the `end` counts.
+- A start out of turn, a second kill or stop, a late `begin` and an early `finish` are one doubt for
+  each such line, besides any other that it has. They go among the other doubts in the order of their
+  lines. A `stop` doesn't stand in for the `kill` before a restart.
 - The log is in the order that lines were read, so the times of different processes may be slightly
   out of order.
 - `--out` has to be a new or empty folder. Unless it's absolute, keep its path under 85 bytes, since

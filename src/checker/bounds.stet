@@ -1,5 +1,7 @@
 // Compares the times of the run's beginning and finish with those of its processes.
-import records/events { Entry }
+import records/events { Entry, Time }
+import ./history { Doubt }
+import ./whereabouts { Mark }
 
 // The rule: no `begin` is timed after a start below it, and no `finish` before an end above it.
 pub spec fn is_within_run(log: [Entry], next: Entry) -> Bool {
@@ -7,5 +9,56 @@ pub spec fn is_within_run(log: [Entry], next: Entry) -> Bool {
     if (entry.event, next.event) is (:begin(_, _), :start) | (:end(_), :finish) {
       entry.at <= next.at
     }
+  }
+}
+
+pub type Bounds {
+  // These are in the order that they were found, which for a `begin` is long after its line.
+  pub readonly doubts: List<Doubt> = [],
+  undoubted_begins: List<Mark> = [],
+  latest_end: Time = 0,
+  pub readonly log: ProofOnly<List<Entry>> = proof_only([]),
+}
+  claim every begin in @undoubted_begins {
+    any entry in @log { entry.event is :begin(_, _) and entry.at == begin.at }
+  }
+  claim every entry in @log {
+    if entry.event is :begin(_, _) and @doubts.is_empty() {
+      any begin in @undoubted_begins { begin.at == entry.at }
+    }
+  }
+  claim every entry in @log {
+    if entry.event is :end(_) { entry.at <= @latest_end }
+  }
+  claim @latest_end == 0 or any entry in @log { entry.event is :end(_) and entry.at == @latest_end }
+
+pub fn Bounds.new() -> Bounds {
+  claim result.log.is_empty() and result.doubts.is_empty()
+
+  Bounds {}
+}
+
+// Takes each entry of the log in turn.
+pub fn Bounds.add(edit self, entry: Entry, line: Int) {
+  claim @log == old @log + [entry]
+  claim @doubts.is_empty() == ((old @doubts).is_empty() and is_within_run(old @log, entry))
+
+  @log = proof_only(@log + [entry])
+  match entry.event {
+    :begin(_, _) => @undoubted_begins.push(Mark { at: entry.at, line })
+    :start => {
+      late = @undoubted_begins.filter(begin => begin.at > entry.at)
+      @doubts.append(late.map(begin => Doubt {
+        reason: "the run begins too late",
+        line: begin.line,
+      }))
+
+      @undoubted_begins.retain(begin => begin.at <= entry.at)
+    }
+    :end(_) => @latest_end = max(@latest_end, entry.at)
+    :finish => if entry.at < @latest_end {
+      @doubts.push(Doubt { reason: "the run finishes too early", line })
+    }
+    else => {}
   }
 }

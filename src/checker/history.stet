@@ -2,11 +2,13 @@
 import printf
 import records/events { Entry, Source, Time, VehicleId }
 import records/floor { Floor }
+import ./bounds { Bounds }
 import ./holds { Grant, Release, Request, is_held, is_released, is_same_ticket }
 import ./pauses { PauseTracker, Pauses }
 import ./roster { Roster }
 import ./rules { has_only_cover_text, holds_zone, is_undamaged, is_whole, log_grants, log_releases }
 import ./trespasses { Stay }
+import ./turns { Turns }
 import ./whereabouts { Mark, Whereabouts, are_stays_of, has_stay, is_inside }
 
 pub data Run { seed: u64, options: Text, began: Time }
@@ -71,7 +73,9 @@ pub type Reader {
   // The lines of text that will be cover text if a `begin` comes, and otherwise doubts.
   undecided_lines: List<Int> = [],
   extent: Extent = Extent {},
+  bounds: Bounds = Bounds.new(),
   roster: Roster = Roster.new(),
+  turns: Turns = Turns.new(),
   whereabouts: Whereabouts = Whereabouts.new(),
   pauses: PauseTracker = PauseTracker.new(),
   // The entries on the lines that could be read.
@@ -80,6 +84,7 @@ pub type Reader {
   pub readonly text_places: ProofOnly<List<Int>> = proof_only([]),
 }
   claim @roster.log == @log and @whereabouts.log == @log and @pauses.log == @log
+  claim @bounds.log == @log and @turns.log == @log
   claim @log.size + @text_places.size <= @line_count
   claim every place in @text_places { 0 <= place <= @log.size }
   claim every grant in @grants { @floor.has(grant.request.zone) }
@@ -106,9 +111,11 @@ pub type Reader {
   claim if @doubts.is_empty() {
     @cover_line_count + @undecided_lines.size == @text_places.size
   }
-  // A missing beginning, or a line after the run's end, only becomes a doubt in `close`.
+  // A missing beginning, wrong bounds or a line after the run's end only joins the doubts in
+  // `close`.
   claim (has_only_cover_text(@log, @text_places, @line_count) and is_undamaged(@log))
     == (@doubts.is_empty()
+      and @bounds.doubts.is_empty()
       and (@run is not none or @log.is_empty())
       and @extent.line_after_finish is none)
 
@@ -173,10 +180,15 @@ fn Reader.add(edit self, entry: Entry) {
   line = @line_count
   is_first = @extent.last_line == 0
   @extent.add(line)
+  @bounds.add(entry, line)
   life_problem = @roster.add(entry)
 
   // Trouble is a doubt already, and the runner may log it after the process's end.
   if life_problem is some(problem) and event is not :trouble(_) {
+    @doubts.push(Doubt { reason: "{source} {problem.text}", line })
+  }
+
+  if @turns.add(entry) is some(problem) {
     @doubts.push(Doubt { reason: "{source} {problem.text}", line })
   }
 
@@ -234,9 +246,10 @@ pub fn Reader.close(take self) -> History {
   spec log = @log
   stays = (take @whereabouts).into_stays()
   var doubts = take @doubts
+  doubts.extend(@bounds.doubts)
+  for line in @undecided_lines { doubts.push(Doubt { reason: unreadable, line }) }
+  doubts.sort_by_int(doubt => doubt.line else panic("each doubt so far is about one line"))
   if @run is none {
-    for line in @undecided_lines { doubts.push(Doubt { reason: unreadable, line }) }
-    doubts.sort_by_int(doubt => doubt.line else panic("each doubt so far is about one line"))
     doubts.push(Doubt { reason: "the log has no beginning", line: none })
   }
 

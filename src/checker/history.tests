@@ -73,7 +73,7 @@ test "a line outside its process's start and end is a doubt, at that line" {
     ),
     ("20 v2.1 start\n31 v2.1 note late\n30 v2.1 end gone", "has a line that's timed after its end"),
   )
-  process = each("v2.1", "controller.2")
+  process = each("v2.1", "controller.1")
   expect read_run("10 v1.1 enter dock\n{lines.replace("v2.1", process)}").doubts
     == [Doubt { reason: "{process} {reason}", line: 6 }]
 }
@@ -189,7 +189,7 @@ test "a pause of what isn't running, or a resume of what isn't paused, is a doub
     ("20 v2.1 pause\n21 v2.1 kill\n22 v2.1 resume", "was resumed when it wasn't paused"),
     ("20 v2.1 note a\n22 v2.1 pause\n21 v2.1 resume", "was resumed when it wasn't paused"),
   )
-  process = each("v2.1", "controller.2")
+  process = each("v2.1", "controller.1")
   life = "15 v2.1 start\n{lines}\n30 v2.1 end gone".replace("v2.1", process)
   expect read_run("10 v1.1 enter dock\n{life}").doubts
     == [Doubt { reason: "{process} {reason}", line: 7 }]
