@@ -97,6 +97,35 @@ test "a vehicle that outstays its renewals is shown with the whole hold" {
     == [Finding { kind: :trespass, text, lines: [3, 6, 2, 5] }]
 }
 
+type Digit = Int where 0 <= it <= 9
+type Number = Int where 1 <= it <= 2
+type Place = dock | yard
+
+data Drawn { vehicle: Number, life: Number, place: Place, at: Digit, expires: Digit }
+
+// Each grant has a ticket of its own. v1.1 is in the dock until they have all expired.
+test "a trespass shows the last real hold to have begun, or else the last grant" (
+  grants: List<Drawn>,
+  entered: Digit,
+) {
+  var log = "100000{entered} v1.1 enter dock\n1000010 v1.1 exit dock"
+  for ticket, grant in grants {
+    log.add("\n100000{grant.at} controller.1 grant v{grant.vehicle}.{grant.life} {ticket}")
+    log.add(" {grant.place.name} 100000{grant.expires}")
+  }
+
+  own = grants.filter(it => it.vehicle == 1 and it.place == :dock).sorted_by(it => it.at)
+  var time: Int = entered
+  while own.any(it => it.at <= time < it.expires) { time += 1 }
+  begun = own.filter(it => it.at <= time)
+  shown = begun.last_where(it => it.at < it.expires) else begun.last()
+
+  [trespass] = violations(log).filter(it => it.kind == :trespass) else panic("expected one")
+  expect trespass.text.lines().get(2) == shown.map(it => {
+    "  v1.{it.life} held dock from 0.00000{it.at}s until its grant expired at 0.00000{it.expires}s."
+  })
+}
+
 test "a restart counts as between two grants only if it's between the holds' first ones" {
   (time, is_between) = each((2500000, true), (3700000, false))
   [finding] = violations("""
