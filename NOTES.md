@@ -53,7 +53,8 @@
   kill before that expiry. Grants at the same time go in the log's order.
 - "Between the two grants" means the first grant of each hold. "Checked N grants" counts every grant
   line, even one that holds nothing.
-- A trespass is shown with the vehicle's last hold on that zone to have begun by then.
+- A trespass is shown with the vehicle's last real hold on that zone to have begun by then. If there's
+  none, it's shown with the last grant that held nothing, because it expired at or before its own time.
 - A grant covers only the zone that it names, and not another that lies inside that one.
 - A run ends early if a child can't be started, ends by itself, or logs a line that isn't an event or
   isn't on the runner's clock. SIGINT, SIGTERM and SIGHUP end it too. The log is checked either way.

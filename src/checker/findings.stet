@@ -49,7 +49,7 @@ pub fn find_all(history: History) -> List<Finding> {
 
   describer = Describer { history }
   var wrong = violations.find(history)
-  wrong.holds.sort_by(hold => (hold.holder.number, hold.zone.number, hold.from))
+  wrong.holds.sort_by(hold => (group_of(hold), hold.from))
 
   var found = wrong.conflicts.map(conflict => describer.conflict(conflict))
   found.append(wrong.trespasses.map(trespass => {
@@ -70,13 +70,22 @@ fn describe_doubt(doubt: Doubt) -> Finding {
   Finding { kind: :doubt, text: doubt.reason, lines }
 }
 
-// The vehicle's last hold on that zone to begin by `time`, from holds that are sorted that way.
+// A hold is real unless its grant had expired by the time that it was made.
+fn group_of(hold: Hold) -> (Int, Int, Bool) {
+  is_real = hold.from < hold.to
+  (hold.holder.number, hold.zone.number, is_real)
+}
+
+// The vehicle's last real hold on that zone to begin by `time`, or else the last that isn't real.
+// The holds are sorted by group, and then by their beginnings.
 fn latest_hold(stay: Stay, time: Time, held: [Hold]) -> Hold? {
-  key = (stay.vehicle.number, stay.zone.number, time)
-  hold = try held.get(
-    held.partition_point(each => (each.holder.number, each.zone.number, each.from) <= key) - 1
-  )
-  if hold.holder.number == stay.vehicle.number and hold.zone == stay.zone { hold } else { none }
+  for is_real in [true, false] {
+    group = (stay.vehicle.number, stay.zone.number, is_real)
+    index = held.partition_point(each => (group_of(each), each.from) <= (group, time))
+    if held.get(index - 1) is some(hold) and group_of(hold) == group { return hold }
+  }
+
+  none
 }
 
 // A time as the seconds since the run began.
