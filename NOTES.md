@@ -1,10 +1,7 @@
 # Notes
 
 ## Open questions
-- Should a line that reads as one of the log's own be cover text, if it's above `begin` or below
-  `finish`? The ticket says that whatever is there is skipped. But a safe log with an unsafe one joined
-  on, or with a grant moved below its `finish`, would then be SAFE, against rules 1, 3 and 7. So for now
-  such a line is still a doubt, and is still checked. To quote one, put something in front of it.
+None.
 
 ## Rules that must always hold
 1. A conflict is reported exactly when two vehicles' holds overlap in time on zones that intersect,
@@ -43,9 +40,9 @@
 - A `stop` frees nothing, and isn't counted or described as a kill. A log needn't have any.
 - A `kill` or `stop` that follows its process's `end` doesn't move a stay that the `end` has ended.
 - A hold or a stay doesn't include its last instant, so one may begin just as another ends. A stay
-  always includes the instant of entering.
-- A vehicle is the same one after a restart. It can't conflict with itself, and a grant to its earlier
-  process covers it until that expires.
+  always includes the instant of entering, even after its process's `kill` or `stop`.
+- A vehicle is the same one after a restart. It can't conflict with itself, and a grant to any of its
+  processes covers it until that expires, even one that never started.
 - A renewal never shortens a hold, and one that's logged after a kill still lengthens it. Grants of
   different tickets stay separate holds.
 - A violation describes the whole hold. Its excerpt marks the hold's first grant and its release. If

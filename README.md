@@ -107,10 +107,17 @@ violation, and otherwise INCONCLUSIVE. Only `soak run` watches for these. `soak 
 - A run with no kills can be SAFE. The report's last lines count the grants and the kills.
 - A violation at the very end of a cut log counts, though the lost lines might have cleared it. An entry
   can be logged just ahead of its grant, so about 1 in 1,000 cuts of a sound log is UNSAFE, with a doubt.
-- Log lines have no numbers or checksums, so the only damage that's noticed is what the runner couldn't
-  have written. A log that has lost a whole grant line, or had a digit changed, can still be SAFE.
+- SAFE doesn't mean that every vehicle moved. One that keeps entering zones is enough.
+- A pause counts even if it froze nothing, or overran `--max-pause` because the runner was late.
+- Only the damage that's listed for a **whole** log, under "What's proved", is noticed. Log lines have
+  no numbers or checksums, so a log that has lost a grant line, or had a digit changed, can still be SAFE.
   Above `begin` or below `finish`, a line that's too damaged to read passes for cover text.
-- A child may end in any way after the run's last SIGTERM. Even a segmentation fault then isn't a doubt.
+- The floor is trusted. Nothing shows that floor.txt is still the one that the run used.
+- A log should be an ordinary file of one run, left alone during runs and checks. Joined logs show
+  violations that never happened.
+- A crash at the very moment of SIGTERM passes, and a child may end in any way after it, even by a
+  segmentation fault. That moment includes the time that it takes to kill what the crashed child started.
+- Hanging in a zone after SIGTERM passes too, since a stay with no `exit` ends at the `stop` line.
 - A restarted vehicle that finds itself inside a zone has to log `enter` again before its `exit`.
   Otherwise that `exit` is a doubt.
 
@@ -127,7 +134,13 @@ numbers. Zones that only touch don't intersect.
     PROGRAM --floor FILE --socket PATH --id VEHICLE --seed N --lease-ms N
 
 The state file is the controller's to keep across restarts. A VEHICLE such as `v7.2` is the second
-process of vehicle 7. At the end of a run, each gets SIGTERM, and SIGKILL five seconds later.
+process of vehicle 7. At the end of a run, each gets SIGTERM, and SIGKILL five seconds later. The runner
+logs `TIME v7.2 stop` as it sends the SIGTERM. A child that had gone by then "ended by itself", however
+far behind the runner is.
+
+A child may hand its standard output and error to a service outside the run. If it crashes or is killed,
+they're read for another tenth of a second. After its SIGTERM they're read until they close, so a service
+that keeps them open adds those five seconds to the run's end.
 
 They log these lines on standard output, and anything else on standard error. Times are microseconds
 on CLOCK_MONOTONIC. A vehicle numbers its requests, and that number is the TICKET. **Each line has to
@@ -161,14 +174,18 @@ src/checker/rules.stet says what the entries mean.
   - Its entries run from one `begin` to one `finish`, every line between those can be read, and it has
     no `trouble`.
   - Each process's lines lie between its one `start` and its `end`, both in order and in time.
+  - Its `begin` isn't timed after any `start`, nor its `finish` before any `end`.
+  - After a vehicle's or the controller's `.1`, each process's `start` is below both the `kill` and the
+    `end` of the one numbered just before it.
+  - No process has more than one `kill` or `stop` line in all. Older logs have no `stop`, and need none.
   - Some vehicle entered a zone. None entered one that it was already in, or left one that it hadn't
     entered by then.
   - No `pause` is of a process that's already paused or killed, and every `resume` is of a paused one.
 - So cover text never changes the verdict. An entry above `begin` or below `finish` isn't cover text,
   and a log that has one is never SAFE.
 - A vehicle's **stay** in a zone lasts from its `enter` to its `exit`. With no `exit`, it lasts until the
-  process's `kill` line, or else its `end` line. If the log stops before that `end`, only the instant of
-  entering counts.
+  process's first `kill`, `stop` or `end` line. It always includes the instant of entering, and if the
+  log has none of those lines, only that instant counts.
 - A line is never read as another kind of event, so a grant line between `begin` and `finish` is either
   a grant or a doubt. No grant, release or stay that's read is then lost or made up, except that a
   release after its process's `end` line frees nothing.
@@ -187,9 +204,8 @@ src/checker/rules.stet says what the entries mean.
 
 These proofs are about the log, and not about the run that wrote it. They take the log's times, names
 and numbers as they're read, and the zones as floor.txt gives them when the log is checked. They don't
-cover the report's words. A damaged log can still be whole, as when it has lost a `grant`, `kill` or
-`trouble` line. And that the runner logs `trouble` whenever a child ends by itself is only tested.
-REVIEWS.md has a case in which it doesn't, and one in which a late `end` line makes up a trespass.
+cover the report's words. A damaged log can still be whole, as when it has lost a `grant`, `stop` or
+`trouble` line, or a `kill` that no restart followed.
 
 **The schedule,** for any seed and options. This is the plan that `--dry-run` prints. A busy or suspended
 runner takes its steps late, so a real outage or pause can last longer than planned.
@@ -211,6 +227,10 @@ numbers, so a schedule depends only on its seed and options.
 **A scheduled kill** sends no signal but SIGKILL. That the child and whatever it started then die, and
 that nothing else warns them first, is only tested.
 
+**A crash.** Before a scheduled kill or the last SIGTERM, the runner asks the system whether a child has
+ended, and only goes ahead if it hasn't. That one which has ended by itself then gets a `trouble` line,
+so that the run is never SAFE, is only tested.
+
 **A pause** sends no signal but SIGSTOP, and a resume none but SIGCONT, each to the whole group. The
 runner asks no child to stop while it has any marked as paused. That the marks are right, that the
 signals and their lines are sent, and that the processes freeze and go on, is only tested.
@@ -228,8 +248,8 @@ is still on its list of processes. That the list is right, and the child has gon
 
 ## What's only tested
 - Reading the floor, finding where the log's lines end, and reading a line's times, names and numbers.
-- The report's words, counts and excerpts, including the seed, which pauses are named and which lines
-  are marked, and the command's exit code. The whole checker is also compared with a slow model, on
+- The report's words, counts and excerpts, including the seed, which hold and pauses are named and which
+  lines are marked, and the command's exit code. The whole checker is also compared with a slow model, on
   generated logs.
 - How many lines of cover text a report counts, which lines of a damaged log those are, and that `run`
   writes none.
@@ -238,7 +258,9 @@ is still on its list of processes. That the list is right, and the child has gon
   compared with a slow model.
 - The options that are refused, including the limit on `--duration`.
 - Turning the children's output into the log, stopping every child, and reading its last output. These
-  are tested with real processes too, including frozen ones.
+  are tested with real processes too, including frozen ones, wrapped ones and ones whose output is held
+  open. So is how soon a child that has crashed or been killed gets its `end`.
+- That each SIGTERM gets its `stop` line, and that the runner's own logs never count as damaged.
 - That a standstill or a long grant ends the run, so that it's never SAFE. That's tested on generated
   runs in simulation, and with real processes. Both include a runner that's suspended.
 - The built-in controller and vehicles. The controller is also soaked with vehicles that renew their

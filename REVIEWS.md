@@ -1,4 +1,5 @@
 # Reviews
+What the reviews of 5114b90 and 898f89b found has since been mended, or settled as README.md says.
 
 ## 2027-01-07, of 5114b90
 **Tried,** with the built program:
