@@ -184,8 +184,8 @@ src/checker/rules.stet says what the entries mean.
 - So cover text never changes the verdict. An entry above `begin` or below `finish` isn't cover text,
   and a log that has one is never SAFE.
 - A vehicle's **stay** in a zone lasts from its `enter` to its `exit`. With no `exit`, it lasts until the
-  process's first `kill`, `stop` or `end` line. It always includes the instant of entering, and if the
-  log has none of those lines, only that instant counts.
+  process's first `kill` or `stop` line, or its next `end` line if that comes first. It always includes
+  the instant of entering, and if the log has none of those lines, only that instant counts.
 - A line is never read as another kind of event, so a grant line between `begin` and `finish` is either
   a grant or a doubt. No grant, release or stay that's read is then lost or made up, except that a
   release after its process's `end` line frees nothing.
