@@ -1,33 +1,25 @@
 # Notes
 
-## Open questions
-None.
-
 ## Rules that must always hold
 1. A conflict is reported exactly when two vehicles' holds overlap in time on zones that intersect,
    and once for each such pair of holds.
-2. A killed vehicle holds its zones until their last renewals expire.
+2. A process holds a ticket's zone at an instant exactly when some grant of that ticket has begun and
+   hasn't expired, and the process hasn't yet released the ticket. So a killed vehicle holds its zones
+   until their last renewals expire.
 3. A vehicle that was inside a zone without a grant for it is reported.
-4. Every violation comes with the log lines around it, and the seed.
-5. The same seed always gives the same kills and starts, at the same times, with or without pauses.
+4. Every violation is reported, even if the run ended early, with the seed and the log lines around it.
+   A line's number there is its number in the file, counting cover text.
+5. A pause never excuses a violation or makes one up: the conflicts and trespasses are those of the
+   same log without its `pause` and `resume` lines.
+6. The same seed always gives the same kills and starts, at the same times, with or without pauses.
    The same options give the same pauses.
-6. When a run ends, however it ends, no child is left frozen or running, and all that each one logged
-   is kept.
-7. A run whose logs are damaged, cut short or empty is never called safe. This covers only the damage
-   that README.md lists. Cover text isn't damage.
-8. A process holds a ticket's zone at an instant exactly when some grant of that ticket has begun and
-   hasn't expired, and the process hasn't yet released the ticket.
-9. A new run in which no vehicle entered a zone for longer than `--max-idle`, or which had a grant of
-   more than 100 leases, is never SAFE.
-10. A run that ends early for either reason leaves no child running, keeps all that they logged, and
-    still reports every violation.
-11. A pause never excuses a violation or makes one up: the conflicts and trespasses are those of the
-    same log without its `pause` and `resume` lines.
-12. A line's number in a report is its number in the file, counting cover text.
-13. The rules for cover text change nothing in the report of a log that has none.
-14. A run in which a child ended by itself is never SAFE.
-15. All that a child logs as it shuts down is kept, even if its wrapper script dies first.
-16. A log that the runner wrote is never doubted for a start out of turn, a second kill or stop, a late
+7. However a run ends, no child is left frozen or running, and all that each one logged is kept. That
+   includes what it logs as it shuts down, even if its wrapper script dies first.
+8. A log that's damaged, cut short or empty is never SAFE. This covers only the damage that README.md
+   lists. Cover text isn't damage.
+9. A new run is never SAFE if a child ended by itself, no vehicle entered a zone for longer than
+   `--max-idle`, or a grant was for more than 100 leases.
+10. A log that the runner wrote is never doubted for a start out of turn, a second kill or stop, a late
     `begin` or an early `finish`.
 
 ## Other rules
@@ -46,8 +38,9 @@ None.
 - A renewal never shortens a hold, and one that's logged after a kill still lengthens it. Grants of
   different tickets stay separate holds.
 - A violation describes the whole hold. Its excerpt marks the hold's first grant and its release. If
-  the hold ran out, it marks the first grant, the earliest grant that has the final expiry, and any
-  kill before that expiry. Grants at the same time go in the log's order.
+  the hold ran out, it marks the first grant, the earliest grant that has the final expiry, and the
+  process's kill if that's before the expiry. Of several `kill` lines for one process, only the last is
+  considered. Grants at the same time go in the log's order.
 - "Between the two grants" means the first grant of each hold. "Checked N grants" counts every grant
   line, even one that holds nothing.
 - A trespass is shown with the vehicle's last real hold on that zone to have begun by then. If there's
