@@ -1,6 +1,6 @@
 // These tests check saved logs that have text typed above or below them.
 import server/scenarios
-import ./saved_logs { expect_report }
+import ./saved_run { expect_report }
 
 const sound_log = """
   0 runner begin 42 --vehicles 2

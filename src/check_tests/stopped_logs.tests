@@ -1,6 +1,6 @@
 // These tests check saved logs that have `stop` lines.
 import server/scenarios
-import ./saved_logs { expect_report }
+import ./saved_run { expect_report }
 
 test "a stay with no exit ends at the stop, however late the end is" with scenarios {
   expect_report(

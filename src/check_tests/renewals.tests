@@ -1,10 +1,10 @@
 // These tests run `soak check` on the logs of a controller that renews its grants.
-import server/scenarios { CommandResult, run_command, write_file }
-import ./main
+import server/scenarios
+import ./saved_run { expect_report }
 
 // `events` come between the start of v1.1 and v2.1, on lines 3 and 4, and the controller's end.
-fn expect_report(events: Str, report: Str, exit_code: u8) {
-  log = """
+fn log_with(events: Str) -> Text {
+  """
     0 runner begin 42 --vehicles 2
     1 controller.1 start
     2 v1.1 start
@@ -14,15 +14,10 @@ fn expect_report(events: Str, report: Str, exit_code: u8) {
     2020 runner finish
 
     """
-  scenarios.run(main.main, autostart: false, () => {
-    write_file("night/floor.txt", "dock 0 0 4 4\nramp 3 0 9 4\n")
-    write_file("night/run.log", log)
-    expect run_command("check night") == CommandResult { exit_code, stdout: report }
-  })
 }
 
 test "a renewal that crosses the release doesn't bring the zone back" with scenarios {
-  log = """
+  events = """
     100 controller.1 grant v1.1 1 dock 600
     110 v1.1 enter dock
     190 v1.1 exit dock
@@ -41,11 +36,11 @@ test "a renewal that crosses the release doesn't bring the zone back" with scena
     SAFE: 0 conflicts, 0 trespasses, 0 doubts
 
     """
-  expect_report(log, report, exit_code: 0)
+  expect_report(log_with(events), 0, report)
 }
 
 test "a renewal after the release covers no stay" with scenarios {
-  log = """
+  events = """
     100 controller.1 grant v1.1 1 dock 600
     200 v1.1 release 1 dock
     201 controller.1 grant v1.1 1 dock 701
@@ -73,11 +68,11 @@ test "a renewal after the release covers no stay" with scenarios {
     UNSAFE: 0 conflicts, 1 trespass, 0 doubts
 
     """
-  expect_report(log, report, exit_code: 1)
+  expect_report(log_with(events), 1, report)
 }
 
 test "a first grant holds nothing if the vehicle has given up waiting for it" with scenarios {
-  log = """
+  events = """
     100 v1.1 release 1 dock
     150 controller.1 grant v1.1 1 dock 650
     200 controller.1 grant v2.1 1 dock 700
@@ -93,12 +88,12 @@ test "a first grant holds nothing if the vehicle has given up waiting for it" wi
     SAFE: 0 conflicts, 0 trespasses, 0 doubts
 
     """
-  expect_report(log, report, exit_code: 0)
+  expect_report(log_with(events), 0, report)
 }
 
 test "a restarted vehicle can use a ticket number that its earlier process released"
     with scenarios {
-  log = """
+  events = """
     100 controller.1 grant v1.1 1 dock 600
     110 v1.1 enter dock
     190 v1.1 exit dock
@@ -131,11 +126,11 @@ test "a restarted vehicle can use a ticket number that its earlier process relea
     UNSAFE: 1 conflict, 0 trespasses, 0 doubts
 
     """
-  expect_report(log, report, exit_code: 1)
+  expect_report(log_with(events), 1, report)
 }
 
 test "one overlap is one conflict, however often the grants were renewed" with scenarios {
-  log = """
+  events = """
     100 controller.1 grant v1.1 1 dock 600
     110 v1.1 enter dock
     200 controller.1 grant v1.1 1 dock 700
@@ -173,11 +168,11 @@ test "one overlap is one conflict, however often the grants were renewed" with s
     UNSAFE: 1 conflict, 0 trespasses, 0 doubts
 
     """
-  expect_report(log, report, exit_code: 1)
+  expect_report(log_with(events), 1, report)
 }
 
 test "a renewal lengthens a hold even after a kill, and never shortens it" with scenarios {
-  log = """
+  events = """
     100 controller.1 grant v1.1 1 dock 600
     110 v1.1 enter dock
     200 controller.1 grant v1.1 1 dock 700
@@ -212,11 +207,11 @@ test "a renewal lengthens a hold even after a kill, and never shortens it" with 
     UNSAFE: 1 conflict, 0 trespasses, 0 doubts
 
     """
-  expect_report(log, report, exit_code: 1)
+  expect_report(log_with(events), 1, report)
 }
 
 test "a renewal at the expiry continues the hold, and a later one begins another" with scenarios {
-  log = """
+  events = """
     100 controller.1 grant v1.1 1 dock 200
     110 v1.1 enter dock
     150 controller.1 grant v2.1 1 ramp 650
@@ -264,5 +259,5 @@ test "a renewal at the expiry continues the hold, and a later one begins another
     UNSAFE: 2 conflicts, 0 trespasses, 0 doubts
 
     """
-  expect_report(log, report, exit_code: 1)
+  expect_report(log_with(events), 1, report)
 }

@@ -1,6 +1,6 @@
 // These tests check saved logs that have pauses in them.
 import server/scenarios
-import ./saved_logs { expect_report }
+import ./saved_run { expect_report }
 
 test "a safe log's pauses are counted" with scenarios {
   expect_report(

@@ -1,16 +1,7 @@
 // These tests check saved logs. Only a run watches for standstills and long grants, so a check goes
 // by the trouble lines that it finds.
-import server/scenarios { CommandResult, run_command }
-import ./main
-
-pub fn expect_report(log: Str, exit_code: Int, stdout: Str) {
-  scenarios.run(
-    main.main,
-    autostart: false,
-    files: [("night/floor.txt", "dock 0 0 4 4\nramp 3 0 9 4\n"), ("night/run.log", log)],
-    () => expect run_command("check night") == CommandResult { exit_code, stdout },
-  )
-}
+import server/scenarios
+import ./saved_run { expect_report }
 
 test "a standstill's trouble line is a doubt" with scenarios {
   expect_report(

@@ -1,18 +1,6 @@
 // These tests run `soak check` on logs that the runner couldn't have written.
-import server/scenarios { CommandResult, run_command, write_file }
-import ./main
-import ./saved_logs { expect_report }
-
-fn check(log: Str) -> CommandResult {
-  var result = CommandResult {}
-  scenarios.run(main.main, autostart: false, () => {
-    write_file("night/floor.txt", "dock 0 0 4 4\nramp 3 0 9 4\ndock2 20 0 24 4\n")
-    write_file("night/run.log", log)
-    result = run_command("check night")
-  })
-
-  result
-}
+import server/scenarios { CommandResult }
+import ./saved_run { check, dock_and_ramp, expect_report }
 
 // v1.1 is killed in the dock. v2.1 gets the ramp at 300, which is safe only if the dock was
 // released.
@@ -87,6 +75,9 @@ test "a release between the kill and the end counts" with scenarios {
   expect check(killed_in_dock("{time} v1.1 release 1 dock\n160 v1.1 end signal 9")).exit_code == 0
 }
 
+// If a cut takes the last byte of "dock2", what's left names another zone.
+const two_docks = "{dock_and_ramp}dock2 20 0 24 4\n"
+
 test "a last line that's cut short isn't taken for an entry into another zone" with scenarios {
   log = """
     0 runner begin 42 --vehicles 1
@@ -95,7 +86,7 @@ test "a last line that's cut short isn't taken for an entry into another zone" w
     100 controller.1 grant v1.1 1 dock2 600
     110 v1.1 enter dock
     """
-  result = check(log)
+  result = check(log, two_docks)
   expect result.exit_code == 3 and not result.stdout.contains("TRESPASS")
 }
 
@@ -126,17 +117,17 @@ const easily_misread = """
 test "a log that's cut at any byte says no more than its whole lines do" with scenarios {
   log = easily_misread[..each(0..easily_misread.size)]
   whole_lines = log[..(log.find_last('\n') else -1) + 1]
-  result = check(log)
-  expect result.exit_code == 3 and totals(result) == totals(check(whole_lines))
+  result = check(log, two_docks)
+  expect result.exit_code == 3 and totals(result) == totals(check(whole_lines, two_docks))
 }
 
 test "the runner's last line needs no ending" with scenarios {
-  expect check(easily_misread).exit_code == 0
+  expect check(easily_misread, two_docks).exit_code == 0
 }
 
 test "an editor's line endings and byte-order mark aren't damage" with scenarios {
   edited = "\u{feff}" + easily_misread.replace("\n", "\r\n")
-  expect check(edited) == check(easily_misread)
+  expect check(edited, two_docks) == check(easily_misread, two_docks)
 }
 
 test "a restart whose kill line is lost is a doubt" with scenarios {
