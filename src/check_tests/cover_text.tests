@@ -175,7 +175,7 @@ test "a grant below the log isn't cover text, and hides no conflict" with scenar
     """)
 }
 
-test "nor is one that has no line ending" with scenarios {
+test "a grant below the log isn't cover text, even if it has no line ending" with scenarios {
   expect_report("{sound_log}350 controller.1 grant v2.1 1 ramp 1350", 3, """
     DOUBT (seed 42): the last line may have been cut short
         11  2010 controller.1 end signal 15

@@ -1,4 +1,4 @@
-// These tests run `soak check` on the logs of a controller that renews its grants.
+// These tests check the logs of a controller that renews its grants.
 import server/scenarios
 import ./saved_run { expect_report }
 

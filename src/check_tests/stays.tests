@@ -1,4 +1,4 @@
-// These tests check saved logs that have `stop` lines.
+// These tests check how long a stay lasts, and how it's reported if it's a trespass.
 import server/scenarios
 import ./saved_run { expect_report }
 
@@ -89,7 +89,39 @@ test "a stop excuses no trespass before it, nor one that lasts until an exit" wi
   )
 }
 
-test "a stop frees nothing, and isn't counted or described as a kill" with scenarios {
+test "a restarted vehicle may enter the zone that it was killed in, and then leave it"
+    with scenarios {
+  expect_report(
+    """
+      0 runner begin 42 --vehicles 2 --lease 1s --max-idle 60s
+      1 controller.1 start
+      2 v1.1 start
+      3 v2.1 start
+      100 controller.1 grant v1.1 1 dock 1000100
+      110 v1.1 enter dock
+      200 v1.1 kill
+      210 v1.1 end signal 9
+      300 v1.2 start
+      310 v1.2 enter dock
+      400 v1.2 exit dock
+      2000 v1.2 end exit code 0
+      2000 v2.1 end exit code 0
+      2010 controller.1 end signal 15
+      2020 runner finish
+
+      """,
+    0,
+    """
+      Checked 1 grant, 2 entries, 1 vehicle kill, 0 controller kills.
+      Run with --seed 42 --vehicles 2 --lease 1s --max-idle 60s
+      SAFE: 0 conflicts, 0 trespasses, 0 doubts
+
+      """,
+  )
+}
+
+test "a trespass shows the real hold, and not a later grant that had already expired"
+    with scenarios {
   expect_report(
     """
       0 runner begin 42 --vehicles 2
@@ -98,37 +130,31 @@ test "a stop frees nothing, and isn't counted or described as a kill" with scena
       3 v2.1 start
       100 controller.1 grant v1.1 1 dock 600
       110 v1.1 enter dock
-      200 v1.1 stop
-      201 v2.1 stop
-      210 v1.1 end signal 15
-      300 controller.1 grant v2.1 1 ramp 800
-      400 v2.1 release 1 ramp
+      500 controller.1 grant v1.1 2 dock 400
+      700 v1.1 exit dock
+      2000 v1.1 end exit code 0
       2000 v2.1 end exit code 0
-      2005 controller.1 stop
       2010 controller.1 end signal 15
       2020 runner finish
 
       """,
     1,
     """
-      CONFLICT (seed 42): v1.1 and v2.1 held the same floor from 0.000300s to 0.000400s
+      TRESPASS (seed 42): v1.1 was inside dock without a grant at 0.000600s
+        It was inside from 0.000110s to 0.000700s.
         v1.1 held dock from 0.000100s until its grant expired at 0.000600s.
-        v2.1 held ramp from 0.000300s until it released it at 0.000400s.
            3  2 v1.1 start
            4  3 v2.1 start
         >  5  100 controller.1 grant v1.1 1 dock 600
-           6  110 v1.1 enter dock
-           7  200 v1.1 stop
-           8  201 v2.1 stop
-           9  210 v1.1 end signal 15
-        > 10  300 controller.1 grant v2.1 1 ramp 800
-        > 11  400 v2.1 release 1 ramp
-          12  2000 v2.1 end exit code 0
-          13  2005 controller.1 stop
+        >  6  110 v1.1 enter dock
+           7  500 controller.1 grant v1.1 2 dock 400
+        >  8  700 v1.1 exit dock
+           9  2000 v1.1 end exit code 0
+          10  2000 v2.1 end exit code 0
 
       Checked 2 grants, 1 entry, 0 vehicle kills, 0 controller kills.
       Run with --seed 42 --vehicles 2
-      UNSAFE: 1 conflict, 0 trespasses, 0 doubts
+      UNSAFE: 0 conflicts, 1 trespass, 0 doubts
 
       """,
   )
