@@ -32,6 +32,35 @@ test "pauses that are never due leave the schedule as it was" with scenarios {
   })
 }
 
+test "a dry run prints the pauses among the kills and starts" with scenarios {
+  with_soak(() => {
+    options = "--seed 42 --vehicles 3 --duration 4s --controller-share 25 --pause-every 1s"
+    expect run_command("run --dry-run {options}") == CommandResult {
+      stdout: """
+        seed 42
+        0.000s start controller
+        0.000s start v1
+        0.000s start v2
+        0.000s start v3
+        0.168s kill v3
+        0.490s pause v1
+        0.576s resume v1
+        1.216s pause v2
+        1.413s resume v2
+        2.018s start v3
+        2.151s kill v3
+        2.225s pause controller
+        2.270s resume controller
+        2.629s pause controller
+        3.552s resume controller
+        3.701s pause controller
+        3.852s start v3
+
+        """,
+    }
+  })
+}
+
 test "pause options that can't be used are refused, before a folder is made" with scenarios {
   mode = each("--dry-run", "--out out")
   (options, clue) = each(

@@ -197,3 +197,48 @@ test "a grant below the log isn't cover text, even if it has no line ending" wit
 test "a log line that's quoted, with something in front of it, is cover text" with scenarios {
   expect_safe("{sound_log}{each("> ", " ")}350 controller.1 grant v2.1 1 ramp 1350\n", "1 line")
 }
+
+test "the runner's lines among the cover text are doubts, and the rest is skipped" with scenarios {
+  expect_report(
+    """
+      Controller build 4.2.1
+      0 runner note early
+      0 runner begin 42 --vehicles 2
+      1 controller.1 start
+      2 v1.1 start
+      3 v2.1 start
+      100 controller.1 grant v1.1 1 dock 600
+      110 v1.1 enter dock
+      190 v1.1 exit dock
+      2000 v1.1 end exit code 0
+      2000 v2.1 end exit code 0
+      2010 controller.1 end signal 15
+      2020 runner finish
+      Signed off
+      2027 runner note late
+      > 350 v2.1 enter dock
+
+      """,
+    3,
+    """
+      DOUBT (seed 42): the log has lines before the run's beginning
+           1  Controller build 4.2.1
+           2  0 runner note early
+        >  3  0 runner begin 42 --vehicles 2
+           4  1 controller.1 start
+           5  2 v1.1 start
+
+      DOUBT (seed 42): the log goes on after the run's end
+          13  2020 runner finish
+          14  Signed off
+        > 15  2027 runner note late
+          16  > 350 v2.1 enter dock
+
+      Skipped 3 lines of cover text.
+      Checked 1 grant, 1 entry, 0 vehicle kills, 0 controller kills.
+      Run with --seed 42 --vehicles 2
+      INCONCLUSIVE: 0 conflicts, 0 trespasses, 2 doubts
+
+      """,
+  )
+}

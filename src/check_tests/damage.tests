@@ -200,3 +200,50 @@ test "a late beginning and an early finish are a doubt each" with scenarios {
       """,
   )
 }
+
+test "a stop isn't a kill: a pause may follow it, and a restart may not" with scenarios {
+  expect_report(
+    """
+      0 runner begin 42 --vehicles 2
+      1 controller.1 start
+      2 v1.1 start
+      3 v2.1 start
+      100 controller.1 grant v1.1 1 dock 600
+      110 v1.1 enter dock
+      200 v1.1 stop
+      210 v1.1 pause
+      220 v1.1 end signal 15
+      230 v1.2 start
+      300 v2.1 kill
+      310 v2.1 pause
+      320 v2.1 end signal 9
+      330 v2.2 start
+      2000 v1.2 end exit code 0
+      2000 v2.2 end exit code 0
+      2010 controller.1 end signal 15
+      2020 runner finish
+
+      """,
+    3,
+    """
+      DOUBT (seed 42): v1.2 started out of turn
+           8  210 v1.1 pause
+           9  220 v1.1 end signal 15
+        > 10  230 v1.2 start
+          11  300 v2.1 kill
+          12  310 v2.1 pause
+
+      DOUBT (seed 42): v2.1 was paused when it wasn't running
+          10  230 v1.2 start
+          11  300 v2.1 kill
+        > 12  310 v2.1 pause
+          13  320 v2.1 end signal 9
+          14  330 v2.2 start
+
+      Checked 1 grant, 1 entry, 1 vehicle kill, 0 controller kills, 2 vehicle pauses, 0 controller pauses.
+      Run with --seed 42 --vehicles 2
+      INCONCLUSIVE: 0 conflicts, 0 trespasses, 2 doubts
+
+      """,
+  )
+}

@@ -116,3 +116,78 @@ test "a stop frees nothing, and isn't counted or described as a kill" with scena
       """,
   )
 }
+
+test "a stop after a killed process's end is two doubts, and the hold still shows the kill"
+    with scenarios {
+  expect_report(
+    """
+      0 runner begin 42 --vehicles 2
+      1 controller.1 start
+      2 v1.1 start
+      3 v2.1 start
+      100 controller.1 grant v1.1 1 dock 600
+      110 v1.1 enter dock
+      150 v1.1 kill
+      160 v1.1 end signal 9
+      200 v1.1 release 1 dock
+      210 v1.1 stop
+      300 controller.1 grant v2.1 1 ramp 800
+      2000 v2.1 end exit code 0
+      2010 controller.1 end signal 15
+      2020 runner finish
+
+      """,
+    1,
+    """
+      CONFLICT (seed 42): v1.1 and v2.1 held the same floor from 0.000300s to 0.000600s
+        v1.1 held dock from 0.000100s until its grant expired at 0.000600s. It was killed at 0.000150s.
+        v2.1 held ramp from 0.000300s until its grant expired at 0.000800s.
+           3  2 v1.1 start
+           4  3 v2.1 start
+        >  5  100 controller.1 grant v1.1 1 dock 600
+           6  110 v1.1 enter dock
+        >  7  150 v1.1 kill
+           8  160 v1.1 end signal 9
+           9  200 v1.1 release 1 dock
+          10  210 v1.1 stop
+        > 11  300 controller.1 grant v2.1 1 ramp 800
+          12  2000 v2.1 end exit code 0
+          13  2010 controller.1 end signal 15
+
+      DOUBT (seed 42): v1.1 has a line after its end
+           7  150 v1.1 kill
+           8  160 v1.1 end signal 9
+        >  9  200 v1.1 release 1 dock
+          10  210 v1.1 stop
+          11  300 controller.1 grant v2.1 1 ramp 800
+
+      DOUBT (seed 42): v1.1 has a line after its end
+           8  160 v1.1 end signal 9
+           9  200 v1.1 release 1 dock
+        > 10  210 v1.1 stop
+          11  300 controller.1 grant v2.1 1 ramp 800
+          12  2000 v2.1 end exit code 0
+
+      DOUBT (seed 42): v1.1 was killed or stopped twice
+           8  160 v1.1 end signal 9
+           9  200 v1.1 release 1 dock
+        > 10  210 v1.1 stop
+          11  300 controller.1 grant v2.1 1 ramp 800
+          12  2000 v2.1 end exit code 0
+
+      Checked 2 grants, 1 entry, 1 vehicle kill, 0 controller kills.
+      Run with --seed 42 --vehicles 2
+      UNSAFE: 1 conflict, 0 trespasses, 3 doubts
+
+      """,
+  )
+}
+
+test "of several kill lines, a hold shows only the last, and only if it's before the expiry"
+    with scenarios {
+  (time, shown) =
+    each((140, " It was killed at 0.000140s."), (599, " It was killed at 0.000599s."), (600, ""))
+  report = check(killed_in_dock("{time} v1.1 kill\n700 v1.1 end signal 9")).stdout
+  expect report.contains(" until its grant expired at 0.000600s.{shown}\n")
+  expect report.contains(", 1 vehicle kill, ")
+}
