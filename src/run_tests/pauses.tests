@@ -6,21 +6,10 @@ import unix
 import server/scenarios {
   CommandResult, main_host, run_command, set_disk_fault, start_command, wait,
 }
-import ./main
+import ./machine { with_soak }
 import ./outcome { expect_all_collected, log, troubles, verdict }
 
-const floor = "dock 0 0 4 4\nramp 3 0 9 4\nyard 8 0 12 9\ngate 20 0 24 4"
 const small = "--floor floor --vehicles 4 --seed 5 --duration 20s --controller-share 20"
-
-fn with_soak(scene: fn()) {
-  scenarios.run(
-    main.main,
-    autostart: false,
-    files: [("floor", floor)],
-    other_programs: _ => main.main(),
-    scene,
-  )
-}
 
 test "pauses that are never due leave the schedule as it was" with scenarios {
   with_soak(() => {

@@ -5,7 +5,8 @@ import tasks
 import records/floor as floors
 import server/scenarios { CommandResult, run_command, start_command, wait, write_file }
 import simulator/controller
-import ./main
+import /src/main
+import ./machine { with_soak }
 import ./outcome { expect_all_collected, log, troubles, verdict }
 
 const floor = "z1 0 0 4 4\nz2 10 0 14 4\nz3 20 0 24 4"
@@ -66,18 +67,8 @@ fn child(name: Str) -> u8 {
   0
 }
 
-fn with_soak(scene: fn()) {
-  scenarios.run(
-    main.main,
-    autostart: false,
-    files: [("floor", floor)],
-    other_programs: child,
-    scene,
-  )
-}
-
 test "a controller that hangs after a restart isn't called safe" with scenarios {
-  with_soak(() => {
+  with_soak(floor, child, () => {
     result = run_command(
       "run --out out --floor floor --vehicles 3 --seed 5 --duration 180s --controller sleeper"
     )
@@ -145,12 +136,16 @@ test "a run has trouble exactly when the floor stood still, however late the run
   suspended_at: Ticks,
   suspended_for: Ticks,
 ) with scenarios {
-  with_soak(() => expect_right_verdict(entries, last_gap, suspended_at, suspended_for))
+  with_soak(
+    floor,
+    child,
+    () => expect_right_verdict(entries, last_gap, suspended_at, suspended_for),
+  )
 }
 
 test "entries that were read late count, and don't excuse a gap between them" with scenarios {
   entries: List<(Gap, Number)> = each([(8, 1), (8, 2), (8, 1)], [(2, 1), (9, 2), (2, 1)])
-  with_soak(() => expect_right_verdict(entries, 8, 0, 23))
+  with_soak(floor, child, () => expect_right_verdict(entries, 8, 0, 23))
 }
 
 const quiet = "--floor floor --vehicles 1 --seed 1 --kill-every 100h --controller busybody"
@@ -166,7 +161,7 @@ fn time_of(text: Str) -> Duration {
 }
 
 test "the run ends as soon as the limit has passed, even if nothing else happens" with scenarios {
-  with_soak(() => {
+  with_soak(floor, child, () => {
     write_file("times1", "1 5")
     result = run_command("run --out out {quiet} --vehicle punctual --max-idle 4500ms")
     expect result.exit_code == 3 and result.stdout.contains(" --lease 5s --max-idle 4.5s --floor ")
@@ -176,7 +171,7 @@ test "the run ends as soon as the limit has passed, even if nothing else happens
 }
 
 test "time spent stopping the children doesn't count" with scenarios {
-  with_soak(() => {
+  with_soak(floor, child, () => {
     Exec.register("stubborn", Script { steps: [:sleep(1h)], ignores_signals: true })
     _ = run_command("run --out out {quiet} --vehicle stubborn --duration 1s --max-idle 2s")
     expect time_of(" runner finish") > 6s and troubles().is_empty()
@@ -184,7 +179,7 @@ test "time spent stopping the children doesn't count" with scenarios {
 }
 
 test "a run that stands still reports its violations too" with scenarios {
-  with_soak(() => {
+  with_soak(floor, child, () => {
     result = run_command(
       "run --out out --floor floor --vehicles 3 --seed 5 --controller sleeper --fault reckless"
     )
@@ -195,7 +190,7 @@ test "a run that stands still reports its violations too" with scenarios {
 }
 
 test "the limit doesn't change the schedule" with scenarios {
-  with_soak(() => {
+  with_soak(floor, child, () => {
     expect run_command("run --dry-run --seed 42 --vehicles 2 --duration 5s --max-idle 1s")
       == CommandResult {
         stdout: "seed 42\n0.000s start controller\n0.000s start v1\n0.000s start v2\n"

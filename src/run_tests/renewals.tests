@@ -7,8 +7,10 @@ import streams { LineReader }
 import system
 import tasks
 import server/scenarios { CommandResult, read_file, run_command, write_file }
-import ./main
+import /src/main
+import ./machine { with_soak }
 
+const floor = "dock 0 0 4 4\nramp 3 0 9 4"
 const lease = 1s
 
 type Renewer { id: Text, zone: Text, connection: net.Conn, replies: LineReader }
@@ -69,14 +71,9 @@ fn renewing_vehicle() -> u8 {
   0
 }
 
-fn with_soak(scene: fn()) {
-  scenarios.run(
-    main.main,
-    autostart: false,
-    files: [("floor", "dock 0 0 4 4\nramp 3 0 9 4")],
-    other_programs: name => if name == "renewer" { renewing_vehicle() } else { main.main() },
-    scene,
-  )
+fn child(name: Str) -> u8 {
+  if name != "renewer" { return main.main() }
+  renewing_vehicle() catch e { panic("the vehicle failed: {e}") }
 }
 
 fn soak(options: Str) -> CommandResult {
@@ -110,7 +107,7 @@ fn check_without_renewals() -> CommandResult {
 
 test "a controller that renews stays safe through kills, and only by its renewals" with scenarios {
   seed = each(1, 2, 3)
-  with_soak(() => {
+  with_soak(floor, child, () => {
     result = soak("--seed {seed}")
     expect result.exit_code == 0 and not result.stdout.contains(" 0 controller kills")
     expect check_without_renewals().stdout.starts_with("TRESPASS (seed {seed})")
@@ -119,7 +116,7 @@ test "a controller that renews stays safe through kills, and only by its renewal
 
 test "freeing a killed vehicle's renewed grant is caught, once for each pair of holds"
     with scenarios {
-  with_soak(() => {
+  with_soak(floor, child, () => {
     result = soak("--seed 1 --fault hasty")
     expect result.exit_code == 1 and result.stdout.ends_with(", 0 trespasses, 0 doubts\n")
     expect result.stdout.contains("It was killed at")

@@ -3,9 +3,11 @@ import io
 import sockets
 import tasks
 import server/scenarios { run_command, start_command, write_file }
-import ./main
+import /src/main
+import ./machine { with_soak }
 import ./outcome { expect_all_collected, log, troubles }
 
+const floor = "dock 0 0 4 4"
 const too_long = "trouble granted a zone for more than 100 times --lease"
 
 // It logs each expiry in nanoseconds.
@@ -55,18 +57,8 @@ fn child(name: Str) -> u8 {
   0
 }
 
-fn with_soak(scene: fn()) {
-  scenarios.run(
-    main.main,
-    autostart: false,
-    files: [("floor", "dock 0 0 4 4")],
-    other_programs: child,
-    scene,
-  )
-}
-
 test "an expiry in nanoseconds ends the run at once, and the report says why" with scenarios {
-  with_soak(() => {
+  with_soak(floor, child, () => {
     runner = start_command(
       "run --out out --floor floor --vehicles 3 --seed 1 --duration 30s --controller nanoseconds"
     )
@@ -132,12 +124,15 @@ test "a run's first grant of over 100 leases is followed by trouble, and no othe
   lease: LeaseMicros,
   grants: Grants,
 ) with scenarios {
-  with_soak(() => expect_first_long_grant_flagged(lease, grants))
+  with_soak(floor, child, () => expect_first_long_grant_flagged(lease, grants))
 }
 
 test "the limit is exact, even where 100 leases are more than a Duration holds" with scenarios {
   lease = each(1_000_000, 1500, 20_000_000_000_000_000)
   phase = each(Phase.all)
   excess = each(Excess.exactly, :just_over)
-  with_soak(() => expect_first_long_grant_flagged(lease, [(phase, :exactly), (phase, excess)]))
+  with_soak(floor, child, () => expect_first_long_grant_flagged(lease, [
+    (phase, :exactly),
+    (phase, excess),
+  ]))
 }

@@ -5,23 +5,11 @@ import unix
 import server/scenarios {
   CommandResult, main_host, read_file, run_command, set_disk_fault, start_command, wait, write_file,
 }
-import ./main
+import ./machine { with_soak }
 import ./outcome { expect_all_collected, log, verdict }
-
-const floor = "dock 0 0 4 4\nramp 3 0 9 4\nyard 8 0 12 9\ngate 20 0 24 4"
 
 const small =
   "--floor floor --vehicles 4 --duration 20s --lease 2s --max-downtime 500ms --controller-share 25"
-
-fn with_soak(scene: fn()) {
-  scenarios.run(
-    main.main,
-    autostart: false,
-    files: [("floor", floor)],
-    other_programs: _ => main.main(),
-    scene,
-  )
-}
 
 test "the built-in controller stays safe, and a later check says the same" with scenarios {
   with_soak(() => {

@@ -2,24 +2,20 @@
 import exec { Script }
 import tasks
 import server/scenarios { run_command, start_command, wait }
-import ./main
+import ./machine { with_soak }
 import ./outcome { expect_all_collected, log, troubles }
 
 const theirs = "--controller boss --vehicle cart"
 
-fn sleeper() -> u8 {
+// The children only sleep, unless a test gives one a script.
+fn sleeper(_name: Str) -> u8 {
   _ = tasks.sleep(1h)
   0
 }
 
-// The children only sleep, unless a test gives one a script.
-fn with_soak(scene: fn()) {
-  scenarios.run(main.main, autostart: false, other_programs: _ => sleeper(), scene)
-}
-
 // Starting a child takes 2 ms here.
 test "a crash is noticed though starting the vehicles takes the whole run" with scenarios {
-  with_soak(() => {
+  with_soak(child: sleeper, () => {
     Exec.register("cart", Script { code: 1 }, ["v2.1"])
     _ = run_command("run --out out --seed 1 --vehicles 20 --duration 10ms {theirs}")
     expect troubles() == ["v2.1 trouble ended by itself (exit code 1)"]
@@ -28,7 +24,7 @@ test "a crash is noticed though starting the vehicles takes the whole run" with 
 }
 
 test "so is one while the runner is suspended across the run's end" with scenarios {
-  with_soak(() => {
+  with_soak(child: sleeper, () => {
     Exec.register("cart", Script { steps: [:sleep(2s), :stderr("panic\n")], code: 1 }, ["v2.1"])
     runner = start_command("run --out out --seed 1 --duration 3s --kill-every 100h {theirs}")
     wait(1s)
@@ -63,7 +59,7 @@ test "a run has trouble exactly when a child ended by itself, however far behind
   suspended_at: Ticks,
   suspended_for: Ticks,
 ) with scenarios {
-  with_soak(() => {
+  with_soak(child: sleeper, () => {
     script = Script { steps: [:sleep(tick * lifetime), :stderr("last words\n")], code }
     Exec.register_once(victim.program, script, [victim.argument])
     runner = start_command(
