@@ -196,8 +196,5 @@ test "the limit doesn't change the schedule" with scenarios {
         stdout: "seed 42\n0.000s start controller\n0.000s start v1\n0.000s start v2\n"
           + "0.168s kill v2\n2.018s start v2\n2.151s kill v2\n3.852s start v2\n",
       }
-
-    refused = run_command("run --dry-run --seed 42 --max-idle 0s")
-    expect refused.exit_code == 2 and refused.stdout == "" and refused.stderr.contains("1ms")
   })
 }

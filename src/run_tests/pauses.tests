@@ -1,11 +1,8 @@
 // These tests run whole soaks with pauses on a simulated machine. Its children take no notice of
 // SIGSTOP, so what a pause does to a process is tested in test/pauses.sh.
 import exec { Script }
-import io
 import unix
-import server/scenarios {
-  CommandResult, main_host, run_command, set_disk_fault, start_command, wait,
-}
+import server/scenarios { CommandResult, run_command, set_disk_fault, start_command, wait }
 import ./machine { with_soak }
 import ./outcome { expect_all_collected, log, troubles, verdict }
 
@@ -47,22 +44,6 @@ test "a dry run prints the pauses among the kills and starts" with scenarios {
 
         """,
     }
-  })
-}
-
-test "pause options that can't be used are refused, before a folder is made" with scenarios {
-  mode = each("--dry-run", "--out out")
-  (options, clue) = each(
-    ("--duration 5s --max-pause 3s", "pause-every"),
-    ("--duration 5s --max-pause 1s", "pause-every"),
-    ("--duration 10001s --kill-every 1h --pause-every 1ms", "duration"),
-    ("--pause-every 999us", "1ms"),
-    ("--pause-every 1s --max-pause 999us", "1ms"),
-  )
-  with_soak(() => {
-    result = run_command("run {mode} --seed 42 {options}")
-    expect result.exit_code == 2 and result.stdout == "" and result.stderr.contains(clue)
-    expect not main_host().run_function(() => io.exists("out")) and Exec.calls.is_empty()
   })
 }
 

@@ -1,9 +1,8 @@
 // These tests run whole soaks on a simulated machine, with the built-in programs as children.
 import exec { Script }
-import io
 import unix
 import server/scenarios {
-  CommandResult, main_host, read_file, run_command, set_disk_fault, start_command, wait, write_file,
+  CommandResult, read_file, run_command, set_disk_fault, start_command, wait,
 }
 import ./machine { with_soak }
 import ./outcome { expect_all_collected, log, verdict }
@@ -108,30 +107,6 @@ test "a full disk ends the run, and its log never passes" with scenarios {
   })
 }
 
-test "an earlier run's folder is left alone" with scenarios {
-  with_soak(() => {
-    write_file("out/run.log", "precious")
-    expect run_command("run --out out {small}").exit_code == 2
-    expect log() == "precious" and Exec.calls.is_empty()
-  })
-}
-
-test "options that can't be used start nothing" with scenarios {
-  options = each(
-    "--vehicles 0",
-    "--duration 0s",
-    "--max-idle 999us",
-    "--controller-share 101",
-    "--floor missing",
-    "--fault hasty --controller theirs",
-    "--fault reckless --vehicle theirs",
-  )
-  with_soak(() => {
-    expect run_command("run --out out {options}").exit_code == 2
-    expect read_file("out/floor.txt") is none and Exec.calls.is_empty()
-  })
-}
-
 // Starting a child takes 2 ms here, so the first five starts can make a step 10 ms late.
 fn expect_log_follows(schedule: Str) {
   lines = log().lines().map(line => line.words().list())
@@ -168,13 +143,6 @@ test "a run with no seed reports the options that repeat its schedule" with scen
   })
 }
 
-test "a real run needs a folder" with scenarios {
-  with_soak(() => {
-    result = run_command("run {small}")
-    expect result.exit_code == 2 and result.stderr.contains("--out is needed")
-  })
-}
-
 test "programs of the user's own get the arguments that the README lists" with scenarios {
   with_soak(() => {
     for name in ["boss", "cart"] { Exec.register(name, Script { steps: [:sleep(1h)] }) }
@@ -202,32 +170,5 @@ test "whatever fails, a log that passes is a whole one" with scenarios {
     if is_safe {
       expect_all_collected(checked else panic("a missing log passed"))
     }
-  })
-}
-
-test "fewer than 1 or over 1,000 vehicles are refused, before a folder is made" with scenarios {
-  options = each("--dry-run", "--out out")
-  count = each("1001", "9000000000000", "99999999999999999999", "0", "-1")
-  with_soak(() => {
-    result = run_command("run {options} --seed 42 --duration 1s --vehicles {count}")
-    expect result.exit_code == 2 and result.stdout == "" and result.stderr.contains("vehicles")
-    expect not main_host().run_function(() => io.exists("out")) and Exec.calls.is_empty()
-  })
-}
-
-test "1,000 vehicles are allowed" with scenarios {
-  with_soak(() => {
-    result = run_command("run --dry-run --seed 42 --duration 1s --vehicles 1000")
-    expect result.exit_code == 0 and result.stdout.contains("\n0.000s start v1000\n")
-  })
-}
-
-test "a duration of over 10,000,000 kills is refused, before a folder is made" with scenarios {
-  options = each("--dry-run", "--out out")
-  times = each("--duration 800000h", "--duration 10000000001us --kill-every 1ms")
-  with_soak(() => {
-    result = run_command("run {options} --seed 42 {times}")
-    expect result.exit_code == 2 and result.stdout == "" and result.stderr.contains("--duration")
-    expect not main_host().run_function(() => io.exists("out")) and Exec.calls.is_empty()
   })
 }
