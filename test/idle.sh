@@ -17,7 +17,7 @@ expect_standstill() {
   if grep -qs "$PWD/[/]*$folder" /proc/[0-9]*/cmdline; then echo "a child is running"; exit 1; fi
 }
 
-cat > sleeper <<'END'
+cat > hanging <<'END'
 #!/bin/sh
 if [ -e ran ]; then exec sleep 120; fi
 : > ran
@@ -27,9 +27,9 @@ cat > chatterer <<'END'
 #!/bin/sh
 exec yes "$(printf %01000d 0)" >&2
 END
-chmod +x sleeper chatterer
+chmod +x hanging chatterer
 
-expect_standstill hung 3s --seed 5 --controller-share 50 --controller ./sleeper
+expect_standstill hung 3s --seed 5 --controller-share 50 --controller ./hanging
 grep -q '^INCONCLUSIVE: 0 conflicts, 0 trespasses, 1 doubt$' report
 
 "$PROGRAM" run --out sound --seed 5 --duration 15s --controller-share 50 --max-idle 5s > report

@@ -223,7 +223,7 @@ test "a trespass with no hold names a pause only if it outlasted the entry" {
   expect named_pauses("1000200 v1.1 pause\n1000300 v1.1 enter dock\n1000{to} v1.1 resume") == named
 }
 
-test "a stay that began before its hold counts as the earliest" {
+test "a trespass names a pause that came before its hold, but during its stay" {
   expect named_pauses("""
     1000100 controller.1 grant v1.1 1 dock 1000400
     1000200 v1.1 enter dock

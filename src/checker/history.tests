@@ -31,7 +31,7 @@ test "a stay with no exit ends at the kill, or else when the process does" {
   expect stays("10 v1.1 enter dock") == [(10, 90)]
 }
 
-test "it ends at the first kill or stop, even if the log never gets to the process's end" {
+test "a stay with no exit ends at the first kill or stop, even if its process has no end line" {
   halts = "30 v1.1 {each("kill", "stop")}\n{each(20, 40)} v1.1 {each("kill", "stop", "note a")}"
   lines = "10 v1.1 enter dock\n{halts}\n{each("90 v1.1 end gone", "")}"
   expect read(lines.lines()).stays.map(stay => (stay.from, stay.to, stay.last_line))
@@ -195,7 +195,7 @@ test "a pause of what isn't running, or a resume of what isn't paused, is a doub
     == [Doubt { reason: "{process} {reason}", line: 7 }]
 }
 
-test "such a line neither begins nor ends a pause" {
+test "a pause or a resume that's a doubt neither begins nor ends a pause" {
   (lines, doubted) = each(
     ("20 v1.1 pause\n21 v1.1 pause\n22 v1.1 resume\n23 v1.1 resume", [5, 7]),
     ("20 v1.1 kill\n21 v1.1 pause\n22 v1.1 resume", [5, 6]),

@@ -24,12 +24,12 @@ test "a grant has to cover the whole stay" {
   expect gap([hold(10, 19)]) == 19
 }
 
-test "several grants may cover it, if they leave no gap" {
+test "several grants may cover a stay, if they leave no gap" {
   expect gap([hold(15, 30), hold(6, 7), hold(5, 15)]) is none
   expect gap([hold(16, 30), hold(5, 15)]) == 15
 }
 
-test "the grant has to be that vehicle's, for that zone" {
+test "a grant covers a stay only if it's that vehicle's, for that zone" {
   expect gap([hold(0, 30, vehicle: 0), hold(0, 30, vehicle: 2), hold(0, 30, zone_number: 1)]) == 10
   expect gap([hold(0, 30, life: 0)]) is none
 }

@@ -32,13 +32,13 @@ test "an unfinished last line is an event, unless a kill may have cut it" {
     == "60 v1.2 note cut short: 20 enter A1\n"
 }
 
-test "any other line is trouble" {
+test "a line that isn't one of the child's own events is trouble" {
   line = each("hello", "enter A1", "20 enter B1", "20 kill", "20 stop", "20 grant v1.2 1 A1 90")
   expect logged(:output, ["{line}\n"])
     == "50 v1.2 trouble wrote a line that isn't an event: {line}\n"
 }
 
-test "so is a time from before the child started, or from the future" {
+test "a time from before the child started, or from the future, is trouble" {
   expect logged(:output, ["{each(9, 51)} enter A1\n"])
     .starts_with("50 v1.2 trouble isn't using the monotonic clock")
 }

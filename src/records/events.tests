@@ -57,7 +57,7 @@ test "a child can't log what only the runner may" {
   expect parse_child_event(text, :controller(1), docks()) is none
 }
 
-test "nor can it log a pause or a resume" {
+test "a child can't log a pause or a resume" {
   source: Source = each(:controller(1), :vehicle(VehicleId { number: 7, life: 2 }))
   expect parse_child_event(each("pause", "resume"), source, docks()) is none
 }

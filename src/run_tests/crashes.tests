@@ -23,7 +23,7 @@ test "a crash is noticed though starting the vehicles takes the whole run" with 
   })
 }
 
-test "so is one while the runner is suspended across the run's end" with scenarios {
+test "a crash is noticed though the runner is suspended across the run's end" with scenarios {
   with_soak(child: sleeper, () => {
     Exec.register("cart", Script { steps: [:sleep(2s), :stderr("panic\n")], code: 1 }, ["v2.1"])
     runner = start_command("run --out out --seed 1 --duration 3s --kill-every 100h {theirs}")

@@ -12,7 +12,7 @@ import ./outcome { expect_all_collected, log, troubles, verdict }
 const floor = "z1 0 0 4 4\nz2 10 0 14 4\nz3 20 0 24 4"
 
 // This is the built-in controller until it's restarted, and then it only sleeps.
-fn sleeper() {
+fn hanging_controller() {
   if io.exists("out/controller.state") {
     _ = tasks.sleep(1h)
     return
@@ -58,7 +58,7 @@ fn punctual() {
 
 fn child(name: Str) -> u8 {
   match name {
-    "sleeper" => sleeper() catch e { panic("the controller failed: {e}") }
+    "hanging" => hanging_controller() catch e { panic("the controller failed: {e}") }
     "busybody" => busybody()
     "punctual" => punctual() catch e { panic("the vehicle failed: {e}") }
     else => return main.main()
@@ -70,7 +70,7 @@ fn child(name: Str) -> u8 {
 test "a controller that hangs after a restart isn't called safe" with scenarios {
   with_soak(floor, child, () => {
     result = run_command(
-      "run --out out --floor floor --vehicles 3 --seed 5 --duration 180s --controller sleeper"
+      "run --out out --floor floor --vehicles 3 --seed 5 --duration 180s --controller hanging"
     )
     expect log().contains(" enter ") and log().contains(" controller.2 start\n")
     expect verdict(result) == "INCONCLUSIVE: 0 conflicts, 0 trespasses, 1 doubt"
@@ -160,7 +160,7 @@ fn time_of(text: Str) -> Duration {
   (times[1] - times[0]) * 1us
 }
 
-test "the run ends as soon as the limit has passed, even if nothing else happens" with scenarios {
+test "a run ends as soon as --max-idle has passed, even if nothing else happens" with scenarios {
   with_soak(floor, child, () => {
     write_file("times1", "1 5")
     result = run_command("run --out out {quiet} --vehicle punctual --max-idle 4500ms")
@@ -170,7 +170,7 @@ test "the run ends as soon as the limit has passed, even if nothing else happens
   })
 }
 
-test "time spent stopping the children doesn't count" with scenarios {
+test "time spent stopping the children doesn't count toward --max-idle" with scenarios {
   with_soak(floor, child, () => {
     Exec.register("stubborn", Script { steps: [:sleep(1h)], ignores_signals: true })
     _ = run_command("run --out out {quiet} --vehicle stubborn --duration 1s --max-idle 2s")
@@ -181,7 +181,7 @@ test "time spent stopping the children doesn't count" with scenarios {
 test "a run that stands still reports its violations too" with scenarios {
   with_soak(floor, child, () => {
     result = run_command(
-      "run --out out --floor floor --vehicles 3 --seed 5 --controller sleeper --fault reckless"
+      "run --out out --floor floor --vehicles 3 --seed 5 --controller hanging --fault reckless"
     )
     expect result.exit_code == 1 and result.stdout.starts_with("TRESPASS (seed 5)")
     expect troubles() == ["runner trouble saw no vehicle enter a zone for 60s"]
@@ -189,7 +189,7 @@ test "a run that stands still reports its violations too" with scenarios {
   })
 }
 
-test "the limit doesn't change the schedule" with scenarios {
+test "--max-idle doesn't change the schedule" with scenarios {
   with_soak(floor, child, () => {
     expect run_command("run --dry-run --seed 42 --vehicles 2 --duration 5s --max-idle 1s")
       == CommandResult {

@@ -127,7 +127,8 @@ test "a run's first grant of over 100 leases is followed by trouble, and no othe
   with_soak(floor, child, () => expect_first_long_grant_flagged(lease, grants))
 }
 
-test "the limit is exact, even where 100 leases are more than a Duration holds" with scenarios {
+test "the limit of 100 leases is exact, even where that's more than a Duration holds"
+    with scenarios {
   lease = each(1_000_000, 1500, 20_000_000_000_000_000)
   phase = each(Phase.all)
   excess = each(Excess.exactly, :just_over)

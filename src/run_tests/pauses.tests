@@ -108,7 +108,7 @@ test "a signal ends the run, and everything is resumed before it's stopped" with
   })
 }
 
-test "so it is if the log can't be written" with scenarios {
+test "everything is resumed before it's stopped, even if the log can't be written" with scenarios {
   with_soak(() => {
     Exec.register("idler", Script { steps: [:sleep(1h)] })
     options = "--kill-every 100h --pause-every 1s --max-pause 1h --controller idler --vehicle idler"

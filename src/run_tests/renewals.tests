@@ -6,16 +6,17 @@ import sockets
 import streams { LineReader }
 import system
 import tasks
-import server/scenarios { CommandResult, read_file, run_command, write_file }
+import server/scenarios { CommandResult, run_command, write_file }
 import /src/main
 import ./machine { with_soak }
+import ./outcome { log }
 
 const floor = "dock 0 0 4 4\nramp 3 0 9 4"
 const lease = 1s
 
 type Renewer { id: Text, zone: Text, connection: net.Conn, replies: LineReader }
 
-fn log(event: Str) {
+fn say(event: Str) {
   tasks.uncanceled(forever, () => io.write_stdout("{Clock.monotonic_micros()} {event}\n"))
 }
 
@@ -32,13 +33,13 @@ fn Renewer.is_granted(edit self) -> Bool? {
 
 // Stays for a lease and a half, and leaves at once if a renewal fails.
 fn Renewer.stay(edit self, ticket: Int) {
-  log("enter {@zone}")
+  say("enter {@zone}")
   for _ in 0..6 {
     if tasks.sleep(lease / 4) is not :woke { break }
     if not @send("request", ticket) or @is_granted() != true { break }
   }
 
-  log("exit {@zone}")
+  say("exit {@zone}")
 }
 
 // Returns when the controller has gone.
@@ -50,7 +51,7 @@ fn Renewer.drive(edit self, edit ticket: Int) {
     @stay(ticket)
 
     // One more renewal crosses the release, so the controller grants a ticket that's already over.
-    log("release {ticket} {@zone}")
+    say("release {ticket} {@zone}")
     if not (@send("request", ticket) and @send("release", ticket)) { return }
     _ = @is_granted() else return
   }
@@ -86,7 +87,7 @@ fn soak(options: Str) -> CommandResult {
 // Checks the run's log again, with only the first grant of each ticket.
 fn check_without_renewals() -> CommandResult {
   var seen = Set<Text>(), released = Set<Text>(), kept = "", late_grants = 0
-  for line in (read_file("out/run.log") else panic("there's no log")).lines() {
+  for line in log().lines() {
     match line.words().list() {
       [_, vehicle, "release", ticket, _] => released.add("{vehicle} {ticket}")
       [_, _, "grant", vehicle, ticket, _, _] => {

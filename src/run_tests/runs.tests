@@ -79,7 +79,7 @@ test "a child that ignores SIGTERM is killed, and its last words are kept" with 
   })
 }
 
-test "a child that misbehaves ends the run at once, with no verdict" with scenarios {
+test "a child that misbehaves ends the run at once, and makes it inconclusive" with scenarios {
   (script, doubt) = each(
     (Script { steps: [:sleep(50ms)], code: 7 }, "ended by itself (exit code 7)"),
     (Script { steps: [:sleep(50ms)] }, "ended by itself (exit code 0)"),
