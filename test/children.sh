@@ -1,16 +1,7 @@
 #!/bin/sh
 # Runs scripts as the children, to see that none outlives a run and that their last output is kept.
 set -eu
-
-# wait_for TEST...: waits up to 30 seconds for the test to pass.
-wait_for() {
-  for _ in $(seq 300); do
-    if "$@"; then return; fi
-    sleep 0.1
-  done
-  echo "still not true: $*"
-  exit 1
-}
+. "$(dirname "$0")/helpers.sh"
 
 none_running() {
   for pid in $(cat pids); do
@@ -49,9 +40,7 @@ start() {
 
 start stopped
 kill -TERM $runner
-status=0
-wait $runner || status=$?
-test $status = 3
+expect_exit 3 wait $runner
 none_running
 test "$(grep -c ' note [0-9]*$' stopped/run.log)" = 150000
 test "$(grep -c ' note farewell$' stopped/run.log)" = 3
@@ -61,17 +50,13 @@ grep -q 'controller.1 end signal 9' stopped/run.log
 start killed
 kill -KILL $runner
 wait_for none_running
-status=0
-"$PROGRAM" check killed > report || status=$?
-test $status = 3
+expect_exit 3 "$PROGRAM" check killed > report
 grep -q "the log stops before the run's end" report
 
 # A scheduled kill also ends whatever the child started.
 : > pids
-status=0
-"$PROGRAM" run --out churned --seed 1 --duration 3s --kill-every 200ms --max-downtime 50ms \
-  --vehicles 2 --vehicle ./talkative > report || status=$?
-test $status = 3
+expect_exit 3 "$PROGRAM" run --out churned --seed 1 --duration 3s --kill-every 200ms \
+  --max-downtime 50ms --vehicles 2 --vehicle ./talkative > report
 grep -q '^INCONCLUSIVE: 0 conflicts, 0 trespasses, 1 doubt$' report
 grep -q 'no vehicle entered a zone' report
 none_running
@@ -99,10 +84,8 @@ killed_who_wrote() {
 }
 
 : > pids
-status=0
-"$PROGRAM" run --out sudden --seed 1 --duration 4s --kill-every 100ms --max-downtime 50ms \
-  --vehicles 8 --controller-share 0 --vehicle ./wrapped > report || status=$?
-test $status = 3
+expect_exit 3 "$PROGRAM" run --out sudden --seed 1 --duration 4s --kill-every 100ms \
+  --max-downtime 50ms --vehicles 8 --controller-share 0 --vehicle ./wrapped > report
 grep -q '^INCONCLUSIVE: 0 conflicts, 0 trespasses, 1 doubt$' report
 test "$(killed_who_wrote ready)" -gt 0
 test "$(killed_who_wrote warned)" = 0

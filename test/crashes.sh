@@ -1,15 +1,15 @@
 #!/bin/sh
 # Has a real vehicle crash while the runner is behind.
 set -eu
+. "$(dirname "$0")/helpers.sh"
 
 # expect_crash FOLDER HOW OPTIONS...: v2.1's crash is the run's only finding. The lease is long, so
 # that a busy machine can't make a vehicle overstay.
 expect_crash() {
-  folder=$1 how=$2 status=0
+  folder=$1 how=$2
   shift 2
-  sh -c 'echo $$ > runner; exec "$@"' sh "$PROGRAM" run --out "$folder" --lease 30s "$@" \
-    > report || status=$?
-  test $status = 3
+  expect_exit 3 with_pid_file runner "$PROGRAM" run --out "$folder" --lease 30s "$@" \
+    > report
   test "$(grep -c ' trouble ' "$folder/run.log")" = 1
   grep -q "^DOUBT (seed [0-9]*): v2.1 ended by itself ($how)\$" report
 }

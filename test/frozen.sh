@@ -1,18 +1,8 @@
 #!/bin/sh
 # Ends runs whose children are frozen, to see that none is left behind.
 set -eu
+. "$(dirname "$0")/helpers.sh"
 
-# wait_for TEST...: waits up to 30 seconds for the test to pass.
-wait_for() {
-  for _ in $(seq 300); do
-    if "$@"; then return; fi
-    sleep 0.1
-  done
-  echo "still not true: $*"
-  exit 1
-}
-
-none_left() { ! grep -qs "$PWD/[/]*$1" /proc/[0-9]*/cmdline; }
 has_paused() { grep -qs ' pause$' "$1/run.log"; }
 
 # Each pause has its resume or its kill, each start its end, and no child that was stopped had to be
@@ -24,25 +14,21 @@ expect_good_order() {
     END { for (who in paused) wrong++; for (who in alive) wrong++; exit wrong > 0 }' "$1/run.log"
   tail -n 1 "$1/run.log" | grep -q ' runner finish$'
   has_paused "$1"
-  none_left "$1"
+  no_child_left "$1"
 }
 
 frozen="--seed 5 --controller-share 20 --pause-every 20ms --max-pause 1h"
 
 # `timeout` sends the SIGINT, since a shell's background jobs ignore it.
-status=0
-timeout --foreground --preserve-status -s INT 3 "$PROGRAM" run --out "$PWD/stopped" $frozen \
-  > report || status=$?
-test $status = 3
+expect_exit 3 timeout --foreground --preserve-status -s INT 3 "$PROGRAM" run \
+  --out "$PWD/stopped" $frozen > report
 expect_good_order stopped
 awk '/ was stopped early by SIGINT$/ { at = $1 } END { exit !(at && $1 - at < 5000000) }' \
   stopped/run.log
 
 # Paused time counts toward --max-idle.
-status=0
-"$PROGRAM" run --out "$PWD/idle" $frozen --vehicles 4 --kill-every 100h --lease 60s --max-idle 2s \
-  --duration 60s > report || status=$?
-test $status = 3
+expect_exit 3 "$PROGRAM" run --out "$PWD/idle" $frozen --vehicles 4 --kill-every 100h --lease 60s \
+  --max-idle 2s --duration 60s > report
 grep -q ' runner trouble saw no vehicle enter a zone for 2s$' idle/run.log
 expect_good_order idle
 
@@ -52,4 +38,4 @@ runner=$!
 wait_for has_paused killed
 sleep 1
 kill -KILL $runner
-wait_for none_left killed
+wait_for no_child_left killed

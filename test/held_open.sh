@@ -1,11 +1,9 @@
 #!/bin/sh
 # Runs vehicles that hand their standard output and error to a service outside the run.
 set -eu
+. "$(dirname "$0")/helpers.sh"
 
-if ! command -v python3 > /dev/null; then
-  echo "its service needs python3" > "$SKIP_FILE"
-  exit 0
-fi
+needs_python
 
 # It keeps the streams open. If it's sent "l", it writes to one a second after the sender has gone.
 cat > service <<'END'
@@ -60,9 +58,7 @@ until [ -e listening ]; do kill -0 $service; sleep 0.1; done
 options="--seed 1 --vehicles 8 --duration 10s --lease 20s --vehicle ./vehicle"
 
 # A crash ends the run early.
-status=0
-CRASH=v2.1 "$PROGRAM" run --out crashed $options --kill-every 100h > report || status=$?
-test $status = 3
+expect_exit 3 env CRASH=v2.1 "$PROGRAM" run --out crashed $options --kill-every 100h > report
 grep -q '^DOUBT (seed 1): v2.1 ended by itself (exit code 1)$' report
 awk '$2 == "v2.1" { at[$3] = $1 } END { exit at["end"] - at["note"] > 3000000 }' crashed/run.log
 
@@ -80,10 +76,8 @@ awk 'NR == 1 { began = $1 }
   END { exit late > 0 }' killed/run.log
 
 # All that's logged in shutting down is kept, though the wrapper has gone.
-status=0
-"$PROGRAM" run --out stopped --seed 1 --vehicles 1 --duration 4s --kill-every 100h \
-  --vehicle ./wrapper > report || status=$?
-test $status = 3
+expect_exit 3 "$PROGRAM" run --out stopped --seed 1 --vehicles 1 --duration 4s --kill-every 100h \
+  --vehicle ./wrapper > report
 grep -q '^INCONCLUSIVE: 0 conflicts, 0 trespasses, 1 doubt$' report
 grep -q ' v1.1 note from the program$' stopped/run.log
 grep -q ' v1.1 note from the service$' stopped/run.log

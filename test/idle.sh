@@ -1,20 +1,20 @@
 #!/bin/sh
 # Runs real processes against --max-idle.
 set -eu
+. "$(dirname "$0")/helpers.sh"
 
 # expect_standstill FOLDER LIMIT OPTIONS...: the run ends early and in good order, for that alone.
 expect_standstill() {
-  folder=$1 limit=$2 status=0 began=$(date +%s)
+  folder=$1 limit=$2 began=$(date +%s)
   shift 2
-  "$PROGRAM" run --out "$PWD/$folder" --duration 60s --max-idle "$limit" "$@" > report || status=$?
-  test $status = 3
+  expect_exit 3 "$PROGRAM" run --out "$PWD/$folder" --duration 60s --max-idle "$limit" "$@" > report
   test $(($(date +%s) - began)) -lt 40
   test "$(grep -c ' trouble ' "$folder/run.log")" = 1
   grep -q "^[0-9]* runner trouble saw no vehicle enter a zone for $limit\$" "$folder/run.log"
   awk '$3 == "start" { print $2 }' "$folder/run.log" | sort > started
   awk '$3 == "end" { print $2 }' "$folder/run.log" | sort | cmp - started
   tail -n 1 "$folder/run.log" | grep -q ' runner finish$'
-  if grep -qs "$PWD/[/]*$folder" /proc/[0-9]*/cmdline; then echo "a child is running"; exit 1; fi
+  no_child_left "$folder"
 }
 
 cat > hanging <<'END'

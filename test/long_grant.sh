@@ -1,11 +1,9 @@
 #!/bin/sh
 # Runs a real controller whose one grant is at the limit of 100 leases, and then just over it.
 set -eu
+. "$(dirname "$0")/helpers.sh"
 
-if ! command -v python3 > /dev/null; then
-  echo "its controller needs python3" > "$SKIP_FILE"
-  exit 0
-fi
+needs_python
 
 cat > granter <<'END'
 #!/usr/bin/env python3
@@ -19,10 +17,8 @@ chmod +x granter
 
 # soak LENGTH DURATION. No vehicle is told of the grant, so none enters a zone.
 soak() {
-  status=0
-  LENGTH=$1 "$PROGRAM" run --out "$1" --duration "$2" --seed 1 --vehicles 2 --lease 1s \
-    --kill-every 100h --controller ./granter > report || status=$?
-  test $status = 3
+  expect_exit 3 env LENGTH=$1 "$PROGRAM" run --out "$1" --duration "$2" --seed 1 --vehicles 2 \
+    --lease 1s --kill-every 100h --controller ./granter > report
   grep -q '^Checked 1 grant,' report
   tail -n 1 "$1/run.log" | grep -q ' runner finish$'
 }

@@ -1,6 +1,7 @@
 #!/bin/sh
 # Checks the log of an eight-hour run: six million lines, with one violation of each kind at the end.
 set -eu
+. "$(dirname "$0")/helpers.sh"
 
 mkdir long
 awk 'BEGIN { for (z = 0; z < 130; z++) print "z" z, z * 10, 0, z * 10 + 10, 10 }' > long/floor.txt
@@ -22,10 +23,8 @@ awk 'BEGIN {
   printf "%.0f runner finish\n", at + 1000000
 }' > long/run.log
 
-status=0
-"$PROGRAM" check long > report || status=$?
+expect_exit 1 "$PROGRAM" check long > report
 rm -r long
-test $status = 1
 grep -q '^Checked 1,500,001 grants' report
 grep -q '^UNSAFE: 1 conflict, 1 trespass, 0 doubts$' report
 grep -q '^  > 6000102 .* grant v99.1 ' report

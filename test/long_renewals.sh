@@ -2,6 +2,7 @@
 # Checks eight hours of a sound controller that renews each grant four times a second, and once more
 # just after its release. One vehicle is parked throughout, and is the only one to be run into.
 set -eu
+. "$(dirname "$0")/helpers.sh"
 
 mkdir long
 awk 'BEGIN { for (z = 0; z <= 130; z++) print "z" z, z * 10, 0, z * 10 + 10, 10 }' > long/floor.txt
@@ -28,10 +29,8 @@ BEGIN {
   printf "%.0f runner finish\n", at + 2000000
 }' > long/run.log
 
-status=0
-"$PROGRAM" check long > report || status=$?
+expect_exit 1 "$PROGRAM" check long > report
 rm -r long
-test $status = 1
 grep -q '^Checked 4,723,201 grants' report
 grep -q '^UNSAFE: 1 conflict, 0 trespasses, 0 doubts$' report
 grep -q '^  v98.1 held z130 from 0.000000s until its grant expired at 28804.750000s.$' report

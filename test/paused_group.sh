@@ -1,11 +1,9 @@
 #!/bin/sh
 # Sees that a pause also freezes a program that the child started.
 set -eu
+. "$(dirname "$0")/helpers.sh"
 
-if ! command -v python3 > /dev/null; then
-  echo "its vehicle needs python3" > "$SKIP_FILE"
-  exit 0
-fi
+needs_python
 
 # Its notes have their own times, since they can be read late.
 cat > ticker <<'END'
@@ -22,10 +20,8 @@ wait
 END
 chmod +x ticker vehicle
 
-status=0
-"$PROGRAM" run --out out --seed 5 --vehicles 2 --duration 12s --kill-every 100h \
-  --controller-share 0 --pause-every 1s --vehicle ./vehicle > report || status=$?
-test $status = 3
+expect_exit 3 "$PROGRAM" run --out out --seed 5 --vehicles 2 --duration 12s --kill-every 100h \
+  --controller-share 0 --pause-every 1s --vehicle ./vehicle > report
 grep -q '^INCONCLUSIVE: 0 conflicts, 0 trespasses, 1 doubt$' report
 
 # SIGSTOP takes a moment to reach a program that's running, so one note may be timed just after a

@@ -1,6 +1,7 @@
 #!/bin/sh
 # Freezes the built-in programs as real processes.
 set -eu
+. "$(dirname "$0")/helpers.sh"
 
 # Pauses that are short beside the lease are safe.
 short="--seed 5 --duration 20s --controller-share 20 --pause-every 200ms"
@@ -17,10 +18,8 @@ awk '{ last[$2] = $1 } END { for (who in last) if (last[who] == "pause") print "
 tail -n "+$(($(wc -l < planned) + 1))" taken | sort | cmp - left_paused
 
 # Longer ones keep vehicles in their zones past their grants, and each trespass says so.
-status=0
-"$PROGRAM" run --out long --seed 5 --duration 20s --lease 1s --pause-every 200ms --max-pause 3s \
-  > report || status=$?
-test $status = 1
+expect_exit 1 "$PROGRAM" run --out long --seed 5 --duration 20s --lease 1s --pause-every 200ms \
+  --max-pause 3s > report
 grep -q '^UNSAFE: 0 conflicts, [0-9]* trespasses, 0 doubts$' report
 awk '$1 == "TRESPASS" { who = $4; found++ } $1 == who && $3 == "paused" { named++ }
   END { exit !(found > 0 && named == found) }' report

@@ -1,11 +1,9 @@
 #!/bin/sh
 # Soaks the built-in controller as a real process, with vehicles that keep renewing their grants.
 set -eu
+. "$(dirname "$0")/helpers.sh"
 
-if ! command -v python3 > /dev/null; then
-  echo "its vehicle needs python3" > "$SKIP_FILE"
-  exit 0
-fi
+needs_python
 
 # It stays for longer than a lease, and asks for one more renewal just after it logs its release.
 cat > renewer <<'END'
@@ -58,7 +56,5 @@ awk '$3 == "release" { over[$2 " " $4] } $3 == "grant" && ($4 " " $5) in over { 
 # With only the first grant of each ticket, the same log shows vehicles overstaying.
 awk '$3 != "grant" || !seen[$4 " " $5]++' out/run.log > first_grants
 mv first_grants out/run.log
-status=0
-"$PROGRAM" check out > report || status=$?
-test $status = 1
+expect_exit 1 "$PROGRAM" check out > report
 grep -q '^TRESPASS' report

@@ -1,11 +1,9 @@
 #!/bin/sh
 # The last SIGTERM kills a vehicle inside a zone. Its helper ignores that, and outlasts the grant.
 set -eu
+. "$(dirname "$0")/helpers.sh"
 
-if ! command -v python3 > /dev/null; then
-  echo "its vehicle needs python3" > "$SKIP_FILE"
-  exit 0
-fi
+needs_python
 
 cat > vehicle <<'END'
 #!/usr/bin/env python3

@@ -1,6 +1,7 @@
 #!/bin/sh
 # Soaks the built-in programs as real processes, with and without a planted fault.
 set -eu
+. "$(dirname "$0")/helpers.sh"
 
 # The lease is long, so that a busy machine can't make a vehicle overstay.
 frantic="--seed 7 --vehicles 48 --duration 8s --lease 8s --kill-every 100ms --max-downtime 300ms"
@@ -14,10 +15,8 @@ grep -q '^SAFE' report
 awk '$3 == "start" || $3 == "kill" { sub(/\..*/, "", $2); print $3, $2 }' sound/run.log | cmp - planned
 grep -q '^kill controller' planned
 test "$(awk '$3 == "start"' sound/run.log | wc -l)" = "$(awk '$3 == "end"' sound/run.log | wc -l)"
-if grep -qs "$PWD/soun[d]" /proc/[0-9]*/cmdline; then echo "a child is still running"; exit 1; fi
+no_child_left sound
 
-status=0
-"$PROGRAM" run --out hasty $frantic --fault hasty > report || status=$?
-test $status = 1
+expect_exit 1 "$PROGRAM" run --out hasty $frantic --fault hasty > report
 grep -q '^CONFLICT (seed 7)' report
 grep -q 'It was killed at' report

@@ -1,11 +1,9 @@
 #!/bin/sh
 # Suspends the runner for longer than --max-idle, while a vehicle's entries wait in its pipe.
 set -eu
+. "$(dirname "$0")/helpers.sh"
 
-if ! command -v python3 > /dev/null; then
-  echo "its vehicle needs python3" > "$SKIP_FILE"
-  exit 0
-fi
+needs_python
 
 # The last vehicle is the only one that enters a zone, and does so behind 900 KB of notes. Every
 # other pipe has something to be read as well.
@@ -46,10 +44,7 @@ chmod +x enterer vehicle
 echo "A1 0 0 4 4" > floor
 
 # Nothing grants the zone, so the entries are trespasses. What matters is that there's no doubt.
-status=0
-sh -c 'echo $$ > runner; exec "$@"' sh "$PROGRAM" run --out out --floor floor --seed 1 \
-  --vehicles 20 --duration 10s --kill-every 100h --max-idle 4s --vehicle ./vehicle > report \
-  || status=$?
-test $status = 1
+expect_exit 1 with_pid_file runner "$PROGRAM" run --out out --floor floor --seed 1 \
+  --vehicles 20 --duration 10s --kill-every 100h --max-idle 4s --vehicle ./vehicle > report
 test "$(grep -c ' note xx*$' out/run.log)" = 900
 grep -q '^UNSAFE: 0 conflicts, [0-9]* trespasses, 0 doubts$' report
