@@ -1,7 +1,7 @@
 // Compares the times of the run's beginning and finish with those of its processes.
 import records/events { Entry, Time }
 import ./history { Doubt }
-import ./whereabouts { Mark }
+import ./marks { Mark }
 
 // The rule: no `begin` is timed after a start below it, and no `finish` before an end above it.
 pub spec fn is_within_run(log: [Entry], next: Entry) -> Bool {

@@ -110,7 +110,7 @@ fn Describer.add_hold(self, edit finding: Finding, hold: Hold) {
     :expired(line) => {
       finding.text.add("its grant expired at {@time(hold.to)}.")
       if line != hold.grant_line { finding.lines.push(line) }
-      if @history.kills.get(:vehicle(hold.holder)) is some(kill) and kill.at < hold.to {
+      if @history.roster.last_kill(:vehicle(hold.holder)) is some(kill) and kill.at < hold.to {
         finding.text.add(" It was killed at {@time(kill.at)}.")
         finding.lines.push(kill.line)
       }

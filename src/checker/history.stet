@@ -4,12 +4,13 @@ import records/events { Entry, Source, Time, VehicleId }
 import records/floor { Floor }
 import ./bounds { Bounds }
 import ./holds { Grant, Release, Request, is_held, is_released, is_same_ticket }
+import ./marks { Mark }
 import ./pauses { PauseTracker, Pauses }
 import ./roster { Roster }
 import ./rules { has_only_cover_text, holds_zone, is_undamaged, is_whole, log_grants, log_releases }
 import ./trespasses { Stay }
-import ./turns { Turns }
-import ./whereabouts { Mark, Whereabouts, are_stays_of, has_stay, is_inside }
+import ./turns
+import ./whereabouts { Whereabouts, are_stays_of, has_stay, is_inside }
 
 pub data Run { seed: u64, options: Text, began: Time }
 
@@ -25,7 +26,7 @@ pub type History {
   pub readonly grants: List<Grant>,
   pub readonly releases: List<Release>,
   pub readonly stays: List<Stay>,
-  pub readonly kills: Map<Source, Mark>,
+  pub readonly roster: Roster,
   pub readonly controller_starts: List<Mark>,
   pub readonly pauses: Pauses,
   pub readonly vehicle_pause_lines: Int,
@@ -64,7 +65,6 @@ pub type Reader {
   run: Run? = none,
   grants: List<Grant> = [],
   releases: List<Release> = [],
-  kills: Map<Source, Mark> = Map(),
   controller_starts: List<Mark> = [],
   doubts: List<Doubt> = [],
   pub readonly line_count: Size = 0,
@@ -75,7 +75,6 @@ pub type Reader {
   extent: Extent = Extent {},
   bounds: Bounds = Bounds.new(),
   roster: Roster = Roster.new(),
-  turns: Turns = Turns.new(),
   whereabouts: Whereabouts = Whereabouts.new(),
   pauses: PauseTracker = PauseTracker.new(),
   // The entries on the lines that could be read.
@@ -84,7 +83,7 @@ pub type Reader {
   pub readonly text_places: ProofOnly<List<Int>> = proof_only([]),
 }
   claim @roster.log == @log and @whereabouts.log == @log and @pauses.log == @log
-  claim @bounds.log == @log and @turns.log == @log
+  claim @bounds.log == @log
   claim @log.size + @text_places.size <= @line_count
   claim every place in @text_places { 0 <= place <= @log.size }
   claim every grant in @grants { @floor.has(grant.request.zone) }
@@ -181,23 +180,21 @@ fn Reader.add(edit self, entry: Entry) {
   is_first = @extent.last_line == 0
   @extent.add(line)
   @bounds.add(entry, line)
-  life_problem = @roster.add(entry)
 
-  // Trouble is a doubt already, and the runner may log it after the process's end.
-  if life_problem is some(problem) and event is not :trouble(_) {
-    @doubts.push(Doubt { reason: "{source} {problem.text}", line })
-  }
-
-  if @turns.add(entry) is some(problem) {
-    @doubts.push(Doubt { reason: "{source} {problem.text}", line })
-  }
-
-  if @whereabouts.add(entry, line) is some(problem) {
-    @doubts.push(Doubt { reason: "{source} {problem.text}", line })
-  }
-
-  if @pauses.add(entry, line) is some(problem) {
-    @doubts.push(Doubt { reason: "{source} {problem.text}", line })
+  // The roster takes the entry last, since the others ask it about the lines above.
+  turn_problem = turns.problem_with(entry, @roster)
+  move_problem = @whereabouts.add(entry, line, @roster)
+  pause_problem = @pauses.add(entry, line, @roster)
+  life_problem = @roster.add(entry, line)
+  problems = [
+    // Trouble is a doubt already, and the runner may log it after the process's end.
+    if event is :trouble(_) { none } else { life_problem?.text },
+    turn_problem?.text,
+    move_problem?.text,
+    pause_problem?.text,
+  ]
+  for problem in problems {
+    if problem is some(text) { @doubts.push(Doubt { reason: "{source} {text}", line }) }
   }
 
   match event {
@@ -222,14 +219,13 @@ fn Reader.add(edit self, entry: Entry) {
       }
     }
     :start => if source is :controller(_) { @controller_starts.push(Mark { at, line }) }
-    :kill => @kills[source] = Mark { at, line }
     :trouble(what) =>
       @doubts.push(Doubt { reason: "{source} {printf.replace_control_chars(what)}", line })
     :finish => {
       @section = :below
       @extent.has_finish = true
     }
-    :enter(_) | :exit(_) | :stop | :pause | :resume | :end(_) | :note(_) => {}
+    :enter(_) | :exit(_) | :kill | :stop | :pause | :resume | :end(_) | :note(_) => {}
   }
 }
 
@@ -244,7 +240,7 @@ pub fn Reader.close(take self) -> History {
   claim result.text_places == old @text_places and identical(result.floor, old @floor)
 
   spec log = @log
-  stays = (take @whereabouts).into_stays()
+  stays = (take @whereabouts).into_stays(@roster)
   var doubts = take @doubts
   doubts.extend(@bounds.doubts)
   for line in @undecided_lines { doubts.push(Doubt { reason: unreadable, line }) }
@@ -276,7 +272,7 @@ pub fn Reader.close(take self) -> History {
     grants: @grants,
     releases: @releases,
     stays,
-    kills: @kills,
+    roster: @roster,
     controller_starts: @controller_starts,
     vehicle_pause_lines: @pauses.vehicle_lines,
     controller_pause_lines: @pauses.controller_lines,

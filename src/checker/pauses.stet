@@ -1,6 +1,7 @@
 // Follows the processes as they're frozen and thawed. No hold or stay depends on this.
 import records/events { Entry, Source, Time, VehicleId }
-import ./whereabouts { Mark }
+import ./marks { Mark }
+import ./roster { Roster, was_killed }
 
 // `to` is none if the log never ends the pause.
 pub data Pause { source: Source, from: Mark, to: Mark? }
@@ -8,10 +9,6 @@ pub data Pause { source: Source, from: Mark, to: Mark? }
 pub table Problem | text: Str {
   not_running     | "was paused when it wasn't running"
   not_paused      | "was resumed when it wasn't paused"
-}
-
-pub spec fn was_killed(log: [Entry], source: Source) -> Bool {
-  any entry in log { entry.source == source and entry.event is :kill }
 }
 
 // When the process's pause began, if it's in one.
@@ -43,12 +40,10 @@ pub type PauseTracker {
   pub readonly vehicle_lines: Int = 0,
   pub readonly controller_lines: Int = 0,
   paused: Map<Source, Mark> = Map(),
-  killed: Set<Source> = Set(),
   ended: List<Pause> = [],
   pub readonly log: ProofOnly<List<Entry>> = proof_only([]),
 }
   claim every source: Source { @paused.get(source)?.at == paused_since(@log, source) }
-  claim every source: Source { @killed.has(source) == was_killed(@log, source) }
 
 pub fn PauseTracker.new() -> PauseTracker {
   claim result.log.is_empty()
@@ -56,8 +51,10 @@ pub fn PauseTracker.new() -> PauseTracker {
   PauseTracker {}
 }
 
-// Takes each entry of the log in turn, and returns what's wrong with it, if anything.
-pub fn PauseTracker.add(edit self, entry: Entry, line: Int) -> Problem? {
+// Takes each entry of the log in turn, and returns what's wrong with it, if anything. `roster` has
+// the lines above it.
+pub fn PauseTracker.add(edit self, entry: Entry, line: Int, roster: Roster) -> Problem? {
+  proved require roster.log == @log
   claim @log == old @log + [entry]
   claim (result is none) == is_possible_pause_or_resume(old @log, entry)
 
@@ -66,14 +63,13 @@ pub fn PauseTracker.add(edit self, entry: Entry, line: Int) -> Problem? {
   match event {
     :pause => {
       if source is :vehicle(_) { @vehicle_lines += 1 } else { @controller_lines += 1 }
-      if @paused.has(source) or @killed.has(source) { return :not_running }
+      if @paused.has(source) or roster.has_kill(source) { return :not_running }
       @paused[source] = Mark { at, line }
     }
     :resume => {
       from = @paused.get(source) else return :not_paused
       if at < from.at { return :not_paused }
     }
-    :kill => @killed.add(source)
     else => {}
   }
 

@@ -29,12 +29,12 @@ fn verdict_of(found: [Finding]) -> Verdict {
 }
 
 fn summary(seen: History, found: [Finding]) -> Text {
-  vehicle_kills = seen.kills.count((source, _) => source is :vehicle(_))
+  kills = seen.roster.kill_counts()
   var checked: List<Text> = [
     seen.grants.size.with_noun("grant", "grants"),
     seen.stays.size.with_noun("entry", "entries"),
-    vehicle_kills.with_noun("vehicle kill", "vehicle kills"),
-    (seen.kills.size - vehicle_kills).with_noun("controller kill", "controller kills"),
+    kills.vehicles.with_noun("vehicle kill", "vehicle kills"),
+    kills.controllers.with_noun("controller kill", "controller kills"),
   ]
   if seen.vehicle_pause_lines > 0 or seen.controller_pause_lines > 0 {
     checked.push(seen.vehicle_pause_lines.with_noun("vehicle pause", "vehicle pauses"))

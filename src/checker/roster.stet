@@ -1,6 +1,7 @@
-// Follows each process from its start to its end. The runner logs the start before anything that
-// the process says, and the end after all of it, so a line outside them shows a damaged log.
+// Follows each process from its start to its end. The other modules ask it whether a process has
+// been killed, halted or seen to end.
 import records/events { Entry, Source, Time }
+import ./marks { Mark }
 
 pub table Problem | text: Str {
   no_start        | "has a line with no start before it"
@@ -15,8 +16,21 @@ pub spec fn has_ended(log: [Entry], source: Source) -> Bool {
   any entry in log { entry.source == source and entry.event is :end(_) }
 }
 
+pub spec fn was_killed(log: [Entry], source: Source) -> Bool {
+  any entry in log { entry.source == source and entry.event is :kill }
+}
+
+// A process is halted by its first `kill` or `stop` line.
+pub spec fn halted_at(log: [Entry], source: Source) -> Time? {
+  last = log.last() else return none
+  earlier = halted_at(log[..log.size - 1], source)
+  if earlier is none and last.source == source and last.event is :kill | :stop { return last.at }
+  earlier
+}
+
 // The rule: a process's first line is its only start, and nothing follows its end. No line is timed
-// before that start or after that end.
+// before that start or after that end. The runner logs the start before anything that the process
+// says, and the end after all of it, so a line outside them shows a damaged log.
 pub spec fn is_within_life(log: [Entry], next: Entry) -> Bool {
   next.source == :runner
     or ((next.event is :start) == (every entry in log { entry.source != next.source })
@@ -32,11 +46,22 @@ pub spec fn has_every_end(log: [Entry]) -> Bool {
   every entry in log { entry.source == :runner or has_ended(log, entry.source) }
 }
 
-// `latest` is the greatest time on any of its lines.
-data Life { started: Time = 0, latest: Time = 0, has_ended: Bool = false }
+// What one process's lines say of it. Only a damaged log kills or stops a process twice, so
+// otherwise a `last_kill` is the same line as the `first_halt`.
+data Life {
+  started: Time = 0,
+  // The greatest time on any of its lines.
+  latest: Time = 0,
+  // Its first `kill` or `stop` line, where a stay with no exit ends.
+  first_halt: Mark? = none,
+  // Its last `kill` line, which is the one that a report shows.
+  last_kill: Mark? = none,
+  has_ended: Bool = false,
+}
 
 spec fn Life.is_of(self, source: Source, log: [Entry]) -> Bool {
   @has_ended == has_ended(log, source)
+    and (@last_kill is not none) == was_killed(log, source)
     and (every entry in log {
       if entry.source == source {
         entry.at <= @latest and (entry.event is not :start or entry.at <= @started)
@@ -49,11 +74,15 @@ spec fn Life.is_of(self, source: Source, log: [Entry]) -> Bool {
 }
 
 pub type Roster {
+  // The runner has one too, though it has no start or end.
   lives: Map<Source, Life> = Map(),
   pub readonly log: ProofOnly<List<Entry>> = proof_only([]),
 }
-  claim every entry in @log { entry.source == :runner or @lives.has(entry.source) }
-  claim every source, life in @lives { source != :runner and life.is_of(source, @log) }
+  claim every entry in @log { @lives.has(entry.source) }
+  claim every source, life in @lives { life.is_of(source, @log) }
+  claim every source: Source {
+    @lives.get(source)?.first_halt?.at == halted_at(@log, source)
+  }
 
 pub fn Roster.new() -> Roster {
   claim result.log.is_empty()
@@ -62,25 +91,24 @@ pub fn Roster.new() -> Roster {
 }
 
 // Takes each entry of the log in turn, and returns what's wrong with it, if anything.
-pub fn Roster.add(edit self, entry: Entry) -> Problem? {
+pub fn Roster.add(edit self, entry: Entry, line: Int) -> Problem? {
   claim @log == old @log + [entry]
   claim (result is none) == is_within_life(old @log, entry)
   claim (result == :after_end) == (entry.source != :runner and has_ended(old @log, entry.source))
 
   @log = proof_only(@log + [entry])
-  if entry.source == :runner { return none }
-
   if edit @lives.get(entry.source) is some(life) {
     problem = life.problem_with(entry)
-    life = life.after(entry)
+    life.add(entry, line)
     return problem
   }
 
-  @lives[entry.source] = Life {}.after(entry)
-  if entry.event is :start { none } else { :no_start }
+  @lives.get_or_insert(entry.source, Life {}).add(entry, line)
+  if entry.event is :start or entry.source == :runner { none } else { :no_start }
 }
 
 fn Life.problem_with(self, entry: Entry) -> Problem? {
+  if entry.source == :runner { return none }
   if @has_ended { return :after_end }
   if entry.event is :start { return :second_start }
   if entry.at < @started { return :too_early }
@@ -88,16 +116,50 @@ fn Life.problem_with(self, entry: Entry) -> Problem? {
   none
 }
 
-fn Life.after(self, entry: Entry) -> Life {
-  Life {
-    started: if entry.event is :start { max(@started, entry.at) } else { @started },
-    latest: max(@latest, entry.at),
-    has_ended: @has_ended or entry.event is :end(_),
-  }
+fn Life.add(edit self, entry: Entry, line: Int) {
+  mark = Mark { at: entry.at, line }
+  @latest = max(@latest, entry.at)
+  if entry.event is :start { @started = max(@started, entry.at) }
+  if entry.event is :kill | :stop and @first_halt is none { @first_halt = mark }
+  if entry.event is :kill { @last_kill = mark }
+  if entry.event is :end(_) { @has_ended = true }
+}
+
+pub fn Roster.first_halt(self, source: Source) -> Mark? {
+  claim result?.at == halted_at(@log, source)
+
+  @lives.get(source)?.first_halt
+}
+
+pub fn Roster.last_kill(self, source: Source) -> Mark? { @lives.get(source)?.last_kill }
+
+pub fn Roster.has_kill(self, source: Source) -> Bool {
+  claim result == was_killed(@log, source)
+
+  @last_kill(source) is not none
+}
+
+pub fn Roster.has_end(self, source: Source) -> Bool {
+  claim result == has_ended(@log, source)
+
+  @lives.get(source) is some(life) and life.has_ended
 }
 
 pub fn Roster.have_all_ended(self) -> Bool {
   claim result == has_every_end(@log)
 
-  @lives.all((_, life) => life.has_ended)
+  @lives.all((source, life) => source == :runner or life.has_ended)
+}
+
+// How many processes of each kind were killed. One with several `kill` lines counts once.
+pub data KillCounts { vehicles: Int = 0, controllers: Int = 0 }
+
+pub fn Roster.kill_counts(self) -> KillCounts {
+  var counts = KillCounts {}
+  for source, life in @lives {
+    if life.last_kill is none { continue }
+    if source is :vehicle(_) { counts.vehicles += 1 } else { counts.controllers += 1 }
+  }
+
+  counts
 }

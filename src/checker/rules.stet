@@ -4,9 +4,9 @@ import records/floor { Floor, Zone }
 import ./bounds { is_within_run }
 import ./holds { Request, is_same_ticket }
 import ./pauses { is_possible_pause_or_resume }
-import ./roster { has_ended, has_every_end, is_within_life }
+import ./roster { halted_at, has_ended, has_every_end, is_within_life }
 import ./turns { is_in_turn }
-import ./whereabouts { halted_at, has_ended_stay, inside_since, is_inside, is_possible_move }
+import ./whereabouts { has_ended_stay, inside_since, is_inside, is_possible_move }
 
 pub spec fn log_grants(log: [Entry], request: Request, time: Int) -> Bool {
   any entry in log {

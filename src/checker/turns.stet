@@ -1,9 +1,7 @@
 // A vehicle's or the controller's processes take turns. The runner kills or stops each just once,
 // and only starts the next when the one that it killed has gone.
 import records/events { Entry, Source, VehicleId }
-import ./pauses { was_killed }
-import ./roster { has_ended }
-import ./whereabouts { halted_at }
+import ./roster { Roster, halted_at, has_ended, was_killed }
 
 pub table Problem | text: Str {
   out_of_turn     | "started out of turn"
@@ -33,22 +31,6 @@ pub spec fn is_in_turn(log: [Entry], next: Entry) -> Bool {
   }
 }
 
-pub type Turns {
-  killed: Set<Source> = Set(),
-  halted: Set<Source> = Set(),
-  ended: Set<Source> = Set(),
-  pub readonly log: ProofOnly<List<Entry>> = proof_only([]),
-}
-  claim every source: Source { @killed.has(source) == was_killed(@log, source) }
-  claim every source: Source { @halted.has(source) == (halted_at(@log, source) is not none) }
-  claim every source: Source { @ended.has(source) == has_ended(@log, source) }
-
-pub fn Turns.new() -> Turns {
-  claim result.log.is_empty()
-
-  Turns {}
-}
-
 fn predecessor(source: Source) -> Source? {
   claim every other: Source { is_numbered_just_before(other, source) == (result == other) }
 
@@ -59,21 +41,15 @@ fn predecessor(source: Source) -> Source? {
   }
 }
 
-// Takes each entry of the log in turn, and returns what's wrong with it, if anything.
-pub fn Turns.add(edit self, entry: Entry) -> Problem? {
-  claim @log == old @log + [entry]
-  claim (result is none) == is_in_turn(old @log, entry)
+// What's wrong with the entry, if anything. `roster` has the lines above it.
+pub fn problem_with(entry: Entry, roster: Roster) -> Problem? {
+  claim (result is none) == is_in_turn(roster.log, entry)
 
-  @log = proof_only(@log + [entry])
   match entry.event {
     :start => if predecessor(entry.source) is some(previous) {
-      if not (@killed.has(previous) and @ended.has(previous)) { return :out_of_turn }
+      if not (roster.has_kill(previous) and roster.has_end(previous)) { return :out_of_turn }
     }
-    :kill | :stop => {
-      if entry.event is :kill { @killed.add(entry.source) }
-      if not @halted.add(entry.source) { return :halted_twice }
-    }
-    :end(_) => @ended.add(entry.source)
+    :kill | :stop => if roster.first_halt(entry.source) is not none { return :halted_twice }
     else => {}
   }
 

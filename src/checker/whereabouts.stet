@@ -1,10 +1,9 @@
 // Follows the vehicles in and out of zones, to find their stays.
-import records/events { Entry, Source, Time, VehicleId }
+import records/events { Entry, Time, VehicleId }
 import records/floor { Zone }
+import ./marks { Mark }
+import ./roster { Roster, halted_at }
 import ./trespasses { Stay }
-
-// When something happened, and the number of the line that says so.
-pub data Mark { at: Time, line: Int }
 
 pub table Problem | text: Str {
   already_inside  | "entered a zone that it was already in"
@@ -26,14 +25,6 @@ pub spec fn inside_since(log: [Entry], vehicle: VehicleId, zone: Zone) -> Time? 
   if leaves(last, vehicle, zone) { return none }
   earlier = inside_since(log[..log.size - 1], vehicle, zone)
   if earlier is none and enters(last, vehicle, zone) { last.at } else { earlier }
-}
-
-// A process is halted by its first `kill` or `stop` line.
-pub spec fn halted_at(log: [Entry], source: Source) -> Time? {
-  last = log.last() else return none
-  earlier = halted_at(log[..log.size - 1], source)
-  if earlier is none and last.source == source and last.event is :kill | :stop { return last.at }
-  earlier
 }
 
 // Whether `next` ends a stay that includes `time`. A stay with no exit lasts until the process is
@@ -89,12 +80,10 @@ pub spec fn are_stays_of(stays: [Stay], log: [Entry]) -> Bool {
 data Visit { zone: Zone, entered: Mark }
 
 pub type Whereabouts {
-  halts: Map<Source, Mark> = Map(),
   visits: Map<VehicleId, List<Visit>> = Map(),
   stays: List<Stay> = [],
   pub readonly log: ProofOnly<List<Entry>> = proof_only([]),
 }
-  claim every source: Source { @halts.get(source)?.at == halted_at(@log, source) }
   claim every vehicle: VehicleId { are_visits_of(@visits.get(vehicle) else [], vehicle, @log) }
   claim every vehicle: VehicleId {
     every zone: Zone {
@@ -120,14 +109,15 @@ pub fn Whereabouts.new() -> Whereabouts {
   Whereabouts {}
 }
 
-// Takes each entry of the log in turn, and returns what's wrong with it, if anything.
-pub fn Whereabouts.add(edit self, entry: Entry, line: Int) -> Problem? {
+// Takes each entry of the log in turn, and returns what's wrong with it, if anything. `roster` has
+// the lines above it.
+pub fn Whereabouts.add(edit self, entry: Entry, line: Int, roster: Roster) -> Problem? {
+  proved require roster.log == @log
   claim @log == old @log + [entry]
   claim (result is none) == is_possible_move(old @log, entry)
 
   @log = proof_only(@log + [entry])
   mark = Mark { at: entry.at, line }
-  if entry.event is :kill | :stop and not @halts.has(entry.source) { @halts[entry.source] = mark }
   :vehicle(vehicle) = entry.source else return none
 
   match entry.event {
@@ -144,7 +134,7 @@ pub fn Whereabouts.add(edit self, entry: Entry, line: Int) -> Problem? {
     }
     // A halted vehicle's stays end there and then, though its holds don't.
     :end(_) => if @visits.swap_remove(vehicle) is some(visits) {
-      add_stays(edit @stays, vehicle, visits, @halts.get(entry.source) else mark)
+      add_stays(edit @stays, vehicle, visits, roster.first_halt(entry.source) else mark)
     }
     else => {}
   }
@@ -183,10 +173,11 @@ fn add_stays(edit stays: List<Stay>, vehicle: VehicleId, visits: [Visit], last: 
 }
 
 // Call this after the last line.
-pub fn Whereabouts.into_stays(take self) -> List<Stay> {
+pub fn Whereabouts.into_stays(take self, roster: Roster) -> List<Stay> {
+  proved require roster.log == @log
   claim are_stays_of(result, old @log)
 
-  Whereabouts { halts, visits: unfinished, stays: ended, log } = take self
+  Whereabouts { visits: unfinished, stays: ended, log } = take self
   var stays = ended
 
   // Only a kill or a stop says how long these went on, but the entries can still be checked.
@@ -203,7 +194,7 @@ pub fn Whereabouts.into_stays(take self) -> List<Stay> {
       }
     }
 
-    add_stays(edit stays, vehicle, visits, halts.get(:vehicle(vehicle)))
+    add_stays(edit stays, vehicle, visits, roster.first_halt(:vehicle(vehicle)))
   }
 
   stays

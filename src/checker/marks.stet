@@ -1,0 +1,5 @@
+// How the checker's modules point to a line of the log.
+import records/events { Time }
+
+// When something happened, and the number of the line that says so.
+pub data Mark { at: Time, line: Int }
