@@ -1,7 +1,8 @@
 // Puts a history's violations and doubts into words.
 import records/events { Time, VehicleId }
 import ./conflicts { Conflict }
-import ./history { Doubt, History }
+import ./doubts { Doubt }
+import ./history { History }
 import ./holds { Hold }
 import ./rules { has_conflict, has_trespass, is_whole }
 import ./trespasses { Stay, Trespass }

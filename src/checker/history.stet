@@ -3,6 +3,7 @@ import printf
 import records/events { Entry, Source, Time, VehicleId }
 import records/floor { Floor }
 import ./bounds { Bounds }
+import ./doubts { Doubt }
 import ./holds { Grant, Release, Request, is_held, is_released, is_same_ticket }
 import ./marks { Mark }
 import ./pauses { PauseTracker, Pauses }
@@ -13,9 +14,6 @@ import ./turns
 import ./whereabouts { Whereabouts, are_stays_of, has_stay, is_inside }
 
 pub data Run { seed: u64, options: Text, began: Time }
-
-// A reason that the log can't show the run to be safe.
-pub data Doubt { reason: Text, line: Int? }
 
 const unreadable = "a line can't be read"
 
@@ -110,11 +108,9 @@ pub type Reader {
   claim if @doubts.is_empty() {
     @cover_line_count + @undecided_lines.size == @text_places.size
   }
-  // A missing beginning, wrong bounds or a line after the run's end only joins the doubts in
-  // `close`.
+  // A missing beginning or a line after the run's end only joins the doubts in `close`.
   claim (has_only_cover_text(@log, @text_places, @line_count) and is_undamaged(@log))
     == (@doubts.is_empty()
-      and @bounds.doubts.is_empty()
       and (@run is not none or @log.is_empty())
       and @extent.line_after_finish is none)
 
@@ -179,7 +175,7 @@ fn Reader.add(edit self, entry: Entry) {
   line = @line_count
   is_first = @extent.last_line == 0
   @extent.add(line)
-  @bounds.add(entry, line)
+  @doubts.append(@bounds.add(entry, line))
 
   // The roster takes the entry last, since the others ask it about the lines above.
   turn_problem = turns.problem_with(entry, @roster)
@@ -242,7 +238,6 @@ pub fn Reader.close(take self) -> History {
   spec log = @log
   stays = (take @whereabouts).into_stays(@roster)
   var doubts = take @doubts
-  doubts.extend(@bounds.doubts)
   for line in @undecided_lines { doubts.push(Doubt { reason: unreadable, line }) }
   doubts.sort_by_int(doubt => doubt.line else panic("each doubt so far is about one line"))
   if @run is none {

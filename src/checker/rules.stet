@@ -1,7 +1,7 @@
 // What a log means, in terms of its entries alone. The checker is proved to follow these rules.
 import records/events { Entry, Source, VehicleId }
 import records/floor { Floor, Zone }
-import ./bounds { is_within_run }
+import ./bounds { is_all_within_run, is_within_run }
 import ./holds { Request, is_same_ticket }
 import ./pauses { is_possible_pause_or_resume }
 import ./roster { halted_at, has_ended, has_every_end, is_within_life }
@@ -83,6 +83,8 @@ spec fn can_follow(log: [Entry], next: Entry) -> Bool {
 }
 
 pub spec fn is_undamaged(log: [Entry]) -> Bool {
+  claim if result { is_all_within_run(log) }
+
   last = log.last() else return true
   is_undamaged(log[..log.size - 1]) and can_follow(log[..log.size - 1], last)
 }
