@@ -72,16 +72,19 @@ fn describe_doubt(doubt: Doubt) -> Finding {
 }
 
 // A hold is real unless its grant had expired by the time that it was made.
-fn group_of(hold: Hold) -> (Int, Int, Bool) {
-  is_real = hold.from < hold.to
-  (hold.holder.number, hold.zone.number, is_real)
+data HoldGroup { vehicle: Int, zone: Int, is_real: Bool }
+
+HoldGroup is Ordered
+
+fn group_of(hold: Hold) -> HoldGroup {
+  HoldGroup { vehicle: hold.holder.number, zone: hold.zone.number, is_real: hold.from < hold.to }
 }
 
 // The vehicle's last real hold on that zone to begin by `time`, or else the last that isn't real.
 // The holds are sorted by group, and then by their beginnings.
 fn latest_hold(stay: Stay, time: Time, held: [Hold]) -> Hold? {
   for is_real in [true, false] {
-    group = (stay.vehicle.number, stay.zone.number, is_real)
+    group = HoldGroup { vehicle: stay.vehicle.number, zone: stay.zone.number, is_real }
     index = held.partition_point(each => (group_of(each), each.from) <= (group, time))
     if held.get(index - 1) is some(hold) and group_of(hold) == group { return hold }
   }

@@ -93,37 +93,48 @@ pub fn PauseTracker.into_pauses(take self) -> Pauses {
 pub type Pauses { all: List<Pause> }
   claim @all.sorted((a, b) => a.key() < b.key())
 
-// Each vehicle process is a group of its own, and the controller's processes are one together.
-fn group_of(source: Source) -> (Bool, Int, Int) {
-  if source is :vehicle(id) { (true, id.number, id.life) } else { (false, 0, 0) }
+// A violation names one pause of each party to it. Each vehicle process is a party of its own, and
+// the controller's processes are one together. This is a record so that it can be sorted.
+data Party { is_vehicle: Bool, number: Int = 0, life: Int = 0 }
+
+Party is Ordered
+
+const any_controller = Party { is_vehicle: false }
+
+fn vehicle_party(id: VehicleId) -> Party {
+  Party { is_vehicle: true, number: id.number, life: id.life }
 }
 
-fn Pause.key(self) -> ((Bool, Int, Int), Int, Int) { (group_of(@source), @from.at, @from.line) }
+fn Pause.party(self) -> Party {
+  if @source is :vehicle(id) { vehicle_party(id) } else { any_controller }
+}
 
-// The group's last pause to begin by `time`.
-fn Pauses.latest(self, group: (Bool, Int, Int), time: Time) -> Pause? {
+fn Pause.key(self) -> (Party, Mark) { (@party(), @from) }
+
+// The party's last pause to begin by `time`.
+fn Pauses.latest(self, party: Party, time: Time) -> Pause? {
   claim if result is some(pause) {
-    @all.has(pause) and group_of(pause.source) == group and pause.from.at <= time
+    @all.has(pause) and pause.party() == party and pause.from.at <= time
   }
 
   claim every other in @all {
-    if group_of(other.source) == group and other.from.at <= time {
+    if other.party() == party and other.from.at <= time {
       result is some(pause) and other.key() <= pause.key()
     }
   }
 
-  index = @all.partition_point(each => (group_of(each.source), each.from.at) <= (group, time))
+  index = @all.partition_point(each => (each.party(), each.from.at) <= (party, time))
   pause = try @all.get(index - 1)
-  if group_of(pause.source) == group { pause } else { none }
+  if pause.party() == party { pause } else { none }
 }
 
 // The pauses that led up to a violation of these vehicles' at `time`, in order of beginning.
 // `since` is when the earliest of its holds and stay began.
 pub fn Pauses.leading_up_to(self, vehicles: [VehicleId], since: Time, time: Time) -> List<Pause> {
-  var groups: List<(Bool, Int, Int)> = [group_of(:controller(1))]
-  for vehicle in vehicles { groups.push_unique(group_of(:vehicle(vehicle))) }
-  groups
-    .filter_map(group => @latest(group, time))
+  var parties: List<Party> = [any_controller]
+  for vehicle in vehicles { parties.push_unique(vehicle_party(vehicle)) }
+  parties
+    .filter_map(party => @latest(party, time))
     .filter(pause => pause.to is not some(end) or end.at > since)
-    .sorted_by(pause => (pause.from.at, pause.from.line))
+    .sorted_by(pause => pause.from)
 }

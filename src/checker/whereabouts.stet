@@ -212,10 +212,12 @@ pub proof fn entering_counts(log: [Entry], i: Int, vehicle: VehicleId, zone: Zon
     }
   }
 
-  a_stay_lasts_until_it_is_left(log, i, vehicle, zone, time)
+  entering_counts_by_induction(log, i, vehicle, zone, time)
 }
 
-proof fn a_stay_lasts_until_it_is_left(
+// This is the induction behind `entering_counts`, which can't do its own: `is_inside` doesn't say
+// whether a stay is still open or has ended, and the step to the next line has to know which.
+proof fn entering_counts_by_induction(
   log: [Entry],
   i: Int,
   vehicle: VehicleId,
@@ -238,7 +240,7 @@ proof fn a_stay_lasts_until_it_is_left(
   }
 
   if i < log.size - 1 {
-    a_stay_lasts_until_it_is_left(log[..log.size - 1], i, vehicle, zone, time)
+    entering_counts_by_induction(log[..log.size - 1], i, vehicle, zone, time)
   }
 }
 

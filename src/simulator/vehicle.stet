@@ -34,11 +34,11 @@ type Vehicle {
 pub fn drive(floor: Floor, settings: Settings) {
   vehicle_seed = random.stream(settings.seed, settings.id.number).next()
   var vehicle = Vehicle { floor, settings, rng: random.stream(vehicle_seed, settings.id.life) }
-  while vehicle.pause() { vehicle.follow(vehicle.reserve_route()) }
+  while vehicle.wait_briefly() { vehicle.follow(vehicle.reserve_route()) }
 }
 
 // Waits for up to a tenth of a lease. Returns false if it's time to stop.
-fn Vehicle.pause(edit self) -> Bool {
+fn Vehicle.wait_briefly(edit self) -> Bool {
   tasks.sleep(@settings.lease / 100 * @rng.between(2, 10)) is :woke
 }
 
@@ -70,7 +70,7 @@ fn Vehicle.follow(edit self, route: [Leg]) {
     time_left = leg.expires - Clock.monotonic_micros()
     if time_left > @settings.lease.micros() / 2 and not tasks.is_canceled() {
       @log(:enter(leg.zone))
-      _ = @pause()
+      _ = @wait_briefly()
       @log(:exit(leg.zone))
     }
 
