@@ -120,8 +120,8 @@ pub proof fn silence_means_exclusive_use(
 pub proof fn no_false_alarm(grants: [Grant], releases: [Release], found: Conflict, time: Int) {
   require found.from() <= time < found.to()
   claim if find(rebuild(grants, releases)).has(found) {
-    is_held(found.first.request(), time, grants, releases)
-      and is_held(found.second.request(), time, grants, releases)
+    is_held(found.first.ticket(), time, grants, releases)
+      and is_held(found.second.ticket(), time, grants, releases)
   }
 }
 

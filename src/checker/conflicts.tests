@@ -7,7 +7,7 @@ fn hold(vehicle: Int, zone: u8, from: Time, to: Time, life: Int = 1) -> Hold {
   holder = VehicleId { number: vehicle, life }
   Hold {
     holder,
-    ticket: 1,
+    ticket_number: 1,
     zone: Zone { number: zone, area },
     from,
     to,

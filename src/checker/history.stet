@@ -4,7 +4,7 @@ import records/events { Entry, Source, Time, VehicleId }
 import records/floor { Floor }
 import ./bounds { Bounds }
 import ./doubts { Doubt }
-import ./holds { Grant, Release, Request, is_held, is_released, is_same_ticket }
+import ./holds { Grant, Release, Ticket, is_held, is_released, is_same_ticket }
 import ./layout { Layout }
 import ./marks { Mark }
 import ./pauses { PauseTracker, Pauses }
@@ -35,13 +35,13 @@ pub type History {
   pub readonly text_places: ProofOnly<List<Int>>,
 }
   // No grant, release or stay is lost or made up in reading.
-  claim every request: Request {
+  claim every ticket: Ticket {
     every time: Int {
-      is_held(request, time, @grants, @releases) == holds_zone(@log, request, time)
+      is_held(ticket, time, @grants, @releases) == holds_zone(@log, ticket, time)
     }
   }
   claim are_stays_of(@stays, @log)
-  claim every grant in @grants { @floor.has(grant.request.zone) }
+  claim every grant in @grants { @floor.has(grant.ticket.zone) }
   claim @doubts.is_empty() == is_whole(@log, @text_places, @line_count)
   claim if @doubts.is_empty() { @cover_line_count == @line_count - @log.size }
 
@@ -63,24 +63,24 @@ pub type Reader {
 }
   claim @roster.log == @log and @whereabouts.log == @log and @pauses.log == @log
   claim @bounds.log == @log and @layout.log == @log
-  claim every grant in @grants { @floor.has(grant.request.zone) }
-  claim every request: Request {
+  claim every grant in @grants { @floor.has(grant.ticket.zone) }
+  claim every ticket: Ticket {
     every time: Int {
-      has_grant(@grants, request, time) == log_grants(@log, request, time)
+      has_grant(@grants, ticket, time) == log_grants(@log, ticket, time)
     }
   }
-  claim every request: Request {
+  claim every ticket: Ticket {
     every time: Int {
-      is_released(request, time, @releases) == log_releases(@log, request, time)
+      is_released(ticket, time, @releases) == log_releases(@log, ticket, time)
     }
   }
   claim (@run is none) == every entry in @log { entry.event is not :begin(_, _) }
   claim (has_only_cover_text(@log, @layout.text_places, @layout.line_count) and is_undamaged(@log))
     == (@doubts.is_empty() and not @layout.owes_a_doubt())
 
-spec fn has_grant(grants: [Grant], request: Request, time: Int) -> Bool {
+spec fn has_grant(grants: [Grant], ticket: Ticket, time: Int) -> Bool {
   any grant in grants {
-    is_same_ticket(grant.request, request) and grant.at <= time < grant.expires
+    is_same_ticket(grant.ticket, ticket) and grant.at <= time < grant.expires
   }
 }
 
@@ -146,12 +146,12 @@ fn Reader.add(edit self, entry: Entry) {
   }
 
   match event {
-    :grant(holder, ticket, zone, expires) =>
-      @grants.push(Grant { request: Request { holder, ticket, zone }, at, expires, line })
+    :grant(holder, number, zone, expires) =>
+      @grants.push(Grant { ticket: Ticket { holder, number, zone }, at, expires, line })
     // A process that has gone can't free its zones.
-    :release(ticket, zone) => if life_problem != :after_end {
-      request = Request { holder: vehicle_of(source), ticket, zone }
-      @releases.push(Release { request, at, line })
+    :release(number, zone) => if life_problem != :after_end {
+      ticket = Ticket { holder: vehicle_of(source), number, zone }
+      @releases.push(Release { ticket, at, line })
     }
     :begin(seed, options) => if @run is none { @run = Run { seed, options, began: at } }
     :start => if source is :controller(_) { @controller_starts.push(Mark { at, line }) }

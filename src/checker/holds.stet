@@ -2,12 +2,12 @@
 import records/events { Time, VehicleId }
 import records/floor { Zone }
 
-// A ticket, which is what a grant, its renewals and its release have in common.
-pub data Request { holder: VehicleId, ticket: Int, zone: Zone }
+// One process's number for one zone. A grant, its renewals and its release have this in common.
+pub data Ticket { holder: VehicleId, number: Int, zone: Zone }
 
 // Here and below, a `line` is a line's number in the log.
-pub data Grant { request: Request, at: Time, expires: Time, line: Int }
-pub data Release { request: Request, at: Time, line: Int }
+pub data Grant { ticket: Ticket, at: Time, expires: Time, line: Int }
+pub data Release { ticket: Ticket, at: Time, line: Int }
 
 // The line is that of the release, or else of the earliest grant that has the final expiry.
 pub type Ending = released(line: Int) | expired(line: Int)
@@ -15,7 +15,7 @@ pub type Ending = released(line: Int) | expired(line: Int)
 // It lasts from `from` until just before `to`. `grant_line` is the line of its first grant.
 pub data Hold {
   holder: VehicleId,
-  ticket: Int,
+  ticket_number: Int,
   zone: Zone,
   from: Time,
   to: Time,
@@ -23,66 +23,68 @@ pub data Hold {
   ending: Ending,
 }
 
-pub fn Hold.request(self) -> Request { Request { holder: @holder, ticket: @ticket, zone: @zone } }
-
-pub spec fn is_same_ticket(a: Request, b: Request) -> Bool {
-  a.holder == b.holder and a.ticket == b.ticket and a.zone.number == b.zone.number
+pub fn Hold.ticket(self) -> Ticket {
+  Ticket { holder: @holder, number: @ticket_number, zone: @zone }
 }
 
-pub spec fn is_released(request: Request, time: Int, releases: [Release]) -> Bool {
+pub spec fn is_same_ticket(a: Ticket, b: Ticket) -> Bool {
+  a.holder == b.holder and a.number == b.number and a.zone.number == b.zone.number
+}
+
+pub spec fn is_released(ticket: Ticket, time: Int, releases: [Release]) -> Bool {
   any release in releases {
-    is_same_ticket(release.request, request) and release.at <= time
+    is_same_ticket(release.ticket, ticket) and release.at <= time
   }
 }
 
 // The rule: some grant of the ticket has begun and hasn't expired, and it hasn't been released yet.
-pub spec fn is_held(request: Request, time: Int, grants: [Grant], releases: [Release]) -> Bool {
-  not is_released(request, time, releases) and any grant in grants {
-    is_same_ticket(grant.request, request) and grant.at <= time < grant.expires
+pub spec fn is_held(ticket: Ticket, time: Int, grants: [Grant], releases: [Release]) -> Bool {
+  not is_released(ticket, time, releases) and any grant in grants {
+    is_same_ticket(grant.ticket, ticket) and grant.at <= time < grant.expires
   }
 }
 
-pub spec fn has_hold(request: Request, time: Int, holds: [Hold]) -> Bool {
+pub spec fn has_hold(ticket: Ticket, time: Int, holds: [Hold]) -> Bool {
   any hold in holds {
-    is_same_ticket(hold.request(), request) and hold.from <= time < hold.to
+    is_same_ticket(hold.ticket(), ticket) and hold.from <= time < hold.to
   }
 }
 
 spec fn begins_with_a_grant(hold: Hold, grants: [Grant], releases: [Release]) -> Bool {
-  not is_released(hold.request(), hold.from, releases)
-    and any grant in grants { grant.request == hold.request() and grant.at == hold.from }
+  not is_released(hold.ticket(), hold.from, releases)
+    and any grant in grants { grant.ticket == hold.ticket() and grant.at == hold.from }
 }
 
 // No two holds of one ticket overlap or touch.
 pub spec fn are_separate(holds: [Hold]) -> Bool {
   every j, b in holds {
     every a in holds[..j] {
-      not is_same_ticket(a.request(), b.request()) or a.to < b.from or b.to < a.from
+      not is_same_ticket(a.ticket(), b.ticket()) or a.to < b.from or b.to < a.from
     }
   }
 }
 
-fn Request.key(self) -> (Int, Int, Int, Int) {
-  (@holder.number, @holder.life, @ticket, @zone.number)
+fn Ticket.key(self) -> (Int, Int, Int, Int) {
+  (@holder.number, @holder.life, @number, @zone.number)
 }
 
 // What this grant alone would hold: until its expiry or its ticket's first release, whichever is
 // sooner. That's none if the ticket has already been released.
 fn hold_of(grant: Grant, releases: [Release]) -> Hold? {
-  proved require releases.sorted((a, b) => (a.request.key(), a.at) < (b.request.key(), b.at))
-  claim (result is none) == is_released(grant.request, grant.at, releases)
+  proved require releases.sorted((a, b) => (a.ticket.key(), a.at) < (b.ticket.key(), b.at))
+  claim (result is none) == is_released(grant.ticket, grant.at, releases)
   claim if result is some(hold) {
-    hold.request() == grant.request
+    hold.ticket() == grant.ticket
       and hold.from == grant.at
       and hold.to <= grant.expires
-      and not is_released(grant.request, hold.to - 1, releases)
-      and (hold.to == grant.expires or is_released(grant.request, hold.to, releases))
+      and not is_released(grant.ticket, hold.to - 1, releases)
+      and (hold.to == grant.expires or is_released(grant.ticket, hold.to, releases))
   }
 
-  Request { holder, ticket, zone } = grant.request
+  Ticket { holder, number, zone } = grant.ticket
   until_expiry = Hold {
     holder,
-    ticket,
+    ticket_number: number,
     zone,
     from: grant.at,
     to: grant.expires,
@@ -90,10 +92,10 @@ fn hold_of(grant: Grant, releases: [Release]) -> Hold? {
     ending: :expired(grant.line),
   }
 
-  key = grant.request.key()
-  index = releases.partition_point(release => release.request.key() < key)
+  key = grant.ticket.key()
+  index = releases.partition_point(release => release.ticket.key() < key)
   release = releases.get(index) else return until_expiry
-  if release.request.key() != key { return until_expiry }
+  if release.ticket.key() != key { return until_expiry }
   if release.at <= grant.at { return none }
   if release.at > grant.expires { return until_expiry }
   Hold { ..until_expiry, to: release.at, ending: :released(release.line) }
@@ -102,18 +104,18 @@ fn hold_of(grant: Grant, releases: [Release]) -> Hold? {
 // Adds `next`, or joins it to the last hold if they're of one ticket and overlap or touch.
 fn add_hold(edit holds: List<Hold>, next: Hold) {
   proved require every hold in holds {
-    (hold.request().key(), hold.from) <= (next.request().key(), next.from)
+    (hold.ticket().key(), hold.from) <= (next.ticket().key(), next.from)
   }
 
-  claim every request: Request {
+  claim every ticket: Ticket {
     every time: Int {
-      has_hold(request, time, holds)
-        == (has_hold(request, time, old holds) or has_hold(request, time, [next]))
+      has_hold(ticket, time, holds)
+        == (has_hold(ticket, time, old holds) or has_hold(ticket, time, [next]))
     }
   }
 
   if edit holds.last() is some(last)
-      and last.request().key() == next.request().key()
+      and last.ticket().key() == next.ticket().key()
       and next.from <= last.to {
     if next.to > last.to { last = Hold { ..last, to: next.to, ending: next.ending } }
   } else {
@@ -123,9 +125,9 @@ fn add_hold(edit holds: List<Hold>, next: Hold) {
 
 // Kills play no part here: a killed process releases nothing, and nobody else can release for it.
 pub fn rebuild(grants: [Grant], releases: [Release]) -> List<Hold> {
-  claim every request: Request {
+  claim every ticket: Ticket {
     every time: Int {
-      has_hold(request, time, result) == is_held(request, time, grants, releases)
+      has_hold(ticket, time, result) == is_held(ticket, time, grants, releases)
     }
   }
 
@@ -137,30 +139,30 @@ pub fn rebuild(grants: [Grant], releases: [Release]) -> List<Hold> {
 
   // What a process never releases, as when it's killed, it holds until every renewal has expired.
   claim every grant in grants {
-    if every release in releases { not is_same_ticket(release.request, grant.request) } {
-      every time in grant.at..grant.expires { has_hold(grant.request, time, result) }
+    if every release in releases { not is_same_ticket(release.ticket, grant.ticket) } {
+      every time in grant.at..grant.expires { has_hold(grant.ticket, time, result) }
     }
   }
 
-  sorted_releases = releases.sorted_by(release => (release.request.key(), release.at))
-  sorted_grants = grants.sorted_by(grant => (grant.request.key(), grant.at))
+  sorted_releases = releases.sorted_by(release => (release.ticket.key(), release.at))
+  sorted_grants = grants.sorted_by(grant => (grant.ticket.key(), grant.at))
   var holds = List<Hold>()
   for index, grant in sorted_grants {
-    invariant every request: Request {
+    invariant every ticket: Ticket {
       every time: Int {
-        has_hold(request, time, holds)
-          == is_held(request, time, sorted_grants[..index], sorted_releases)
+        has_hold(ticket, time, holds)
+          == is_held(ticket, time, sorted_grants[..index], sorted_releases)
       }
     }
 
     invariant every hold in holds { begins_with_a_grant(hold, sorted_grants, sorted_releases) }
     invariant every j, b in holds {
-      every a in holds[..j] { (a.request().key(), a.to) < (b.request().key(), b.from) }
+      every a in holds[..j] { (a.ticket().key(), a.to) < (b.ticket().key(), b.from) }
     }
 
     invariant every hold in holds {
       every later in sorted_grants[index..] {
-        (hold.request().key(), hold.from) <= (later.request.key(), later.at)
+        (hold.ticket().key(), hold.from) <= (later.ticket.key(), later.at)
       }
     }
 

@@ -1,49 +1,49 @@
 import records/floor { Area }
 
 const dock = Zone { number: 0, area: Area { left: 0, top: 0, right: 4, bottom: 4 } }
-const request = Request { holder: VehicleId { number: 1, life: 1 }, ticket: 5, zone: dock }
+const ticket = Ticket { holder: VehicleId { number: 1, life: 1 }, number: 5, zone: dock }
 
-// Each of these differs from `request` in one way.
+// Each of these differs from `ticket` in one way.
 const others = [
-  Request { ..request, holder: VehicleId { number: 1, life: 2 } },
-  Request { ..request, holder: VehicleId { number: 2, life: 1 } },
-  Request { ..request, ticket: 6 },
-  Request { ..request, zone: Zone { ..dock, number: 1 } },
+  Ticket { ..ticket, holder: VehicleId { number: 1, life: 2 } },
+  Ticket { ..ticket, holder: VehicleId { number: 2, life: 1 } },
+  Ticket { ..ticket, number: 6 },
+  Ticket { ..ticket, zone: Zone { ..dock, number: 1 } },
 ]
 
 // When a grant from 10 to 50 stops being held, and the line that says so.
 fn ending(releases: [Release]) -> (Int, Ending) {
-  hold = rebuild([Grant { request, at: 10, expires: 50, line: 1 }], releases)[0]
+  hold = rebuild([Grant { ticket, at: 10, expires: 50, line: 1 }], releases)[0]
   expect hold.from == 10 and hold.grant_line == 1
   (hold.to, hold.ending)
 }
 
 test "a hold ends at its first release" {
-  expect ending([Release { request, at: 40, line: 2 }, Release { request, at: 30, line: 3 }])
+  expect ending([Release { ticket, at: 40, line: 2 }, Release { ticket, at: 30, line: 3 }])
     == (30, :released(3))
-  expect ending([Release { request, at: 11, line: 2 }]) == (11, :released(2))
+  expect ending([Release { ticket, at: 11, line: 2 }]) == (11, :released(2))
 }
 
 test "a hold that isn't released in time ends when it expires" {
   expect ending([]) == (50, :expired(1))
-  expect ending([Release { request, at: 51, line: 2 }]) == (50, :expired(1))
+  expect ending([Release { ticket, at: 51, line: 2 }]) == (50, :expired(1))
 }
 
 test "a grant at or after its ticket's first release isn't a hold" {
-  grant = Grant { request, at: 10, expires: each(5, 10, 50), line: 1 }
-  releases = [Release { request, at: 30, line: 2 }, Release { request, at: each(9, 10), line: 3 }]
+  grant = Grant { ticket, at: 10, expires: each(5, 10, 50), line: 1 }
+  releases = [Release { ticket, at: 30, line: 2 }, Release { ticket, at: each(9, 10), line: 3 }]
   expect rebuild([grant], releases).is_empty()
 }
 
 test "a release by a restarted or another vehicle, or of another ticket or zone, doesn't count" {
   other = each(others)
-  expect ending([Release { request: other, at: each(9, 30), line: 2 }]) == (50, :expired(1))
+  expect ending([Release { ticket: other, at: each(9, 30), line: 2 }]) == (50, :expired(1))
 }
 
 // Each grant is its time and its expiry, and the first is on line 1.
 fn renewed(times: [(Time, Time)]) -> List<(Int, Int, Int, Ending)> {
   grants = List.filled_by(times.size, i => Grant {
-    request,
+    ticket,
     at: times[i].0,
     expires: times[i].1,
     line: i + 1,
@@ -76,10 +76,19 @@ fn walk(grants: [Grant], releases: [Release]) -> List<Hold> {
     }
 
     for grant in grants.filter(each => each.at == time) {
-      Request { holder, ticket, zone } = grant.request
+      Ticket { holder, number, zone } = grant.ticket
       to = grant.expires
       ending = Ending.expired(grant.line)
-      hold = open else Hold { holder, ticket, zone, from: time, to, grant_line: grant.line, ending }
+      hold = open else Hold {
+        holder,
+        ticket_number: number,
+        zone,
+        from: time,
+        to,
+        grant_line: grant.line,
+        ending,
+      }
+
       open = if to > hold.to { Hold { ..hold, to, ending } } else { hold }
     }
 
@@ -99,17 +108,17 @@ test "holds and their lines agree with a walk through time" (steps: List<(Bool, 
   other = each(others)
   var grants = List<Grant>(), releases = List<Release>()
   for line, (is_other, step) in steps {
-    chosen = if is_other { other } else { request }
+    chosen = if is_other { other } else { ticket }
     match step {
-      :grant(at, lease) => grants.push(Grant { request: chosen, at, expires: at + lease, line })
-      :release(at) => releases.push(Release { request: chosen, at, line })
+      :grant(at, lease) => grants.push(Grant { ticket: chosen, at, expires: at + lease, line })
+      :release(at) => releases.push(Release { ticket: chosen, at, line })
     }
   }
 
-  expected = [request, other].flat_map(
-    ticket => walk(
-      grants.filter(each => each.request == ticket),
-      releases.filter(each => each.request == ticket),
+  expected = [ticket, other].flat_map(
+    chosen => walk(
+      grants.filter(each => each.ticket == chosen),
+      releases.filter(each => each.ticket == chosen),
     )
   )
   expect rebuild(grants, releases) == expected.sorted_by(hold => hold.grant_line)

@@ -2,37 +2,37 @@
 import records/events { Entry, Source, VehicleId }
 import records/floor { Floor, Zone }
 import ./bounds { is_all_within_run, is_within_run }
-import ./holds { Request, is_same_ticket }
+import ./holds { Ticket, is_same_ticket }
 import ./pauses { is_possible_pause_or_resume }
 import ./roster { halted_at, has_ended, has_every_end, is_within_life }
 import ./turns { is_in_turn }
 import ./whereabouts { has_ended_stay, inside_since, is_inside, is_possible_move }
 
-pub spec fn log_grants(log: [Entry], request: Request, time: Int) -> Bool {
+pub spec fn log_grants(log: [Entry], ticket: Ticket, time: Int) -> Bool {
   any entry in log {
-    entry.event is :grant(holder, ticket, zone, expires)
-      and is_same_ticket(Request { holder, ticket, zone }, request)
+    entry.event is :grant(holder, number, zone, expires)
+      and is_same_ticket(Ticket { holder, number, zone }, ticket)
       and entry.at <= time < expires
   }
 }
 
 // Only the process that got a grant can release it, and only before its end.
-pub spec fn log_releases(log: [Entry], request: Request, time: Int) -> Bool {
+pub spec fn log_releases(log: [Entry], ticket: Ticket, time: Int) -> Bool {
   any i, entry in log {
     entry.source is :vehicle(holder)
-      and entry.event is :release(ticket, zone)
-      and is_same_ticket(Request { holder, ticket, zone }, request)
+      and entry.event is :release(number, zone)
+      and is_same_ticket(Ticket { holder, number, zone }, ticket)
       and entry.at <= time
       and not has_ended(log[..i], entry.source)
   }
 }
 
-pub spec fn holds_zone(log: [Entry], request: Request, time: Int) -> Bool {
-  log_grants(log, request, time) and not log_releases(log, request, time)
+pub spec fn holds_zone(log: [Entry], ticket: Ticket, time: Int) -> Bool {
+  log_grants(log, ticket, time) and not log_releases(log, ticket, time)
 }
 
 // Two vehicles hold zones of the floor that intersect. A vehicle is the same one after a restart.
-pub spec fn is_conflict(log: [Entry], floor: Floor, a: Request, b: Request, time: Int) -> Bool {
+pub spec fn is_conflict(log: [Entry], floor: Floor, a: Ticket, b: Ticket, time: Int) -> Bool {
   a.holder.number != b.holder.number
     and floor.has(a.zone)
     and floor.has(b.zone)
@@ -43,10 +43,10 @@ pub spec fn is_conflict(log: [Entry], floor: Floor, a: Request, b: Request, time
 
 // Any of the vehicle's processes may hold the zone, by any ticket.
 pub spec fn has_grant_for(log: [Entry], vehicle: VehicleId, zone: Zone, time: Int) -> Bool {
-  any request: Request {
-    request.holder.number == vehicle.number
-      and request.zone.number == zone.number
-      and holds_zone(log, request, time)
+  any ticket: Ticket {
+    ticket.holder.number == vehicle.number
+      and ticket.zone.number == zone.number
+      and holds_zone(log, ticket, time)
   }
 }
 
@@ -55,8 +55,8 @@ pub spec fn is_trespass(log: [Entry], vehicle: VehicleId, zone: Zone, time: Int)
 }
 
 pub spec fn has_conflict(log: [Entry], floor: Floor) -> Bool {
-  any a: Request {
-    any b: Request {
+  any a: Ticket {
+    any b: Ticket {
       any time: Int { is_conflict(log, floor, a, b, time) }
     }
   }
@@ -118,14 +118,9 @@ pub spec fn is_whole(log: [Entry], text_places: [Int], line_count: Int) -> Bool 
 // The rest are harms, which check the rules above from another side.
 
 // Once a process has gone, no later line can take a zone from it early.
-pub proof fn holds_outlast_their_process(
-  log: [Entry],
-  later: [Entry],
-  request: Request,
-  time: Int,
-) {
-  require has_ended(log, :vehicle(request.holder)), holds_zone(log, request, time)
-  claim holds_zone(log + later, request, time)
+pub proof fn holds_outlast_their_process(log: [Entry], later: [Entry], ticket: Ticket, time: Int) {
+  require has_ended(log, :vehicle(ticket.holder)), holds_zone(log, ticket, time)
+  claim holds_zone(log + later, ticket, time)
 }
 
 pub proof fn a_line_after_its_end_is_damage(log: [Entry], i: Int, j: Int) {
@@ -174,8 +169,8 @@ pub proof fn a_collision_is_a_violation(
     or is_trespass(log, b, b_zone, time)
     or has_conflict(log, floor)
 
-  prove every first: Request {
-    every second: Request {
+  prove every first: Ticket {
+    every second: Ticket {
       if (first.holder.number, first.zone.number) == (a.number, a_zone.number)
           and (second.holder.number, second.zone.number) == (b.number, b_zone.number)
           and holds_zone(log, first, time)
@@ -183,8 +178,8 @@ pub proof fn a_collision_is_a_violation(
         is_conflict(
           log,
           floor,
-          Request { ..first, zone: a_zone },
-          Request { ..second, zone: b_zone },
+          Ticket { ..first, zone: a_zone },
+          Ticket { ..second, zone: b_zone },
           time,
         )
       }
@@ -202,8 +197,8 @@ spec fn without_pauses(log: [Entry]) -> [Entry] {
 pub proof fn pauses_change_no_conflict(
   log: [Entry],
   floor: Floor,
-  a: Request,
-  b: Request,
+  a: Ticket,
+  b: Ticket,
   time: Int,
 ) {
   claim is_conflict(log, floor, a, b, time) == is_conflict(without_pauses(log), floor, a, b, time)
@@ -217,20 +212,20 @@ pub proof fn pauses_change_no_trespass(log: [Entry], vehicle: VehicleId, zone: Z
     == is_trespass(without_pauses(log), vehicle, zone, time)
 
   pauses_change_no_stay(log, vehicle, zone, time)
-  prove every request: Request {
-    holds_zone(log, request, time) == holds_zone(without_pauses(log), request, time)
+  prove every ticket: Ticket {
+    holds_zone(log, ticket, time) == holds_zone(without_pauses(log), ticket, time)
   } by {
-    pauses_change_no_hold(log, request, time)
+    pauses_change_no_hold(log, ticket, time)
   }
 }
 
-proof fn pauses_change_no_hold(log: [Entry], request: Request, time: Int) {
+proof fn pauses_change_no_hold(log: [Entry], ticket: Ticket, time: Int) {
   spec plain = without_pauses(log)
-  claim log_grants(log, request, time) == log_grants(plain, request, time)
-  claim log_releases(log, request, time) == log_releases(plain, request, time)
+  claim log_grants(log, ticket, time) == log_grants(plain, ticket, time)
+  claim log_releases(log, ticket, time) == log_releases(plain, ticket, time)
   claim every source: Source { has_ended(log, source) == has_ended(plain, source) }
 
-  if not log.is_empty() { pauses_change_no_hold(log[..log.size - 1], request, time) }
+  if not log.is_empty() { pauses_change_no_hold(log[..log.size - 1], ticket, time) }
 }
 
 proof fn pauses_change_no_stay(log: [Entry], vehicle: VehicleId, zone: Zone, time: Int) {

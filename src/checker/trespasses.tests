@@ -7,7 +7,15 @@ fn zone(number: Size) -> Zone {
 
 fn hold(from: Time, to: Time, vehicle: Int = 1, life: Int = 1, zone_number: Size = 0) -> Hold {
   holder = VehicleId { number: vehicle, life }
-  Hold { holder, ticket: 1, zone: zone(zone_number), from, to, grant_line: 0, ending: :expired(0) }
+  Hold {
+    holder,
+    ticket_number: 1,
+    zone: zone(zone_number),
+    from,
+    to,
+    grant_line: 0,
+    ending: :expired(0),
+  }
 }
 
 // When vehicle 1 first lacks a grant, if it's in zone 0 from 10 to 20.

@@ -3,7 +3,7 @@ import records/events { VehicleId }
 import records/floor { Zone }
 import ./conflicts { Conflict, has_no_repeats }
 import ./history { History }
-import ./holds { Hold, Request, has_hold }
+import ./holds { Hold, Ticket, has_hold }
 import ./rules { has_conflict, has_grant_for, has_trespass, holds_zone, is_conflict, is_trespass }
 import ./trespasses { Trespass, is_granted }
 import ./whereabouts { has_stay, is_inside }
@@ -11,23 +11,23 @@ import ./whereabouts { has_stay, is_inside }
 pub data Violations { conflicts: List<Conflict>, trespasses: List<Trespass>, holds: List<Hold> }
 
 spec fn are_holds_of(held: [Hold], history: History) -> Bool {
-  (every hold in held { history.floor.has(hold.zone) }) and every request: Request {
+  (every hold in held { history.floor.has(hold.zone) }) and every ticket: Ticket {
     every time: Int {
-      has_hold(request, time, held) == holds_zone(history.log, request, time)
+      has_hold(ticket, time, held) == holds_zone(history.log, ticket, time)
     }
   }
 }
 
-spec fn shows(found: Conflict, a: Request, b: Request, time: Int) -> Bool {
+spec fn shows(found: Conflict, a: Ticket, b: Ticket, time: Int) -> Bool {
   found.from() <= time < found.to()
-    and ((found.first.request(), found.second.request()) == (a, b)
-      or (found.first.request(), found.second.request()) == (b, a))
+    and ((found.first.ticket(), found.second.ticket()) == (a, b)
+      or (found.first.ticket(), found.second.ticket()) == (b, a))
 }
 
 // Each conflict in the log is found, and each that's found is in the log from its start to its end.
 pub spec fn are_conflicts_of(found: [Conflict], history: History) -> Bool {
-  (every a: Request {
-    every b: Request {
+  (every a: Ticket {
+    every b: Ticket {
       every time: Int {
         is_conflict(history.log, history.floor, a, b, time)
           == any each in found { shows(each, a, b, time) }
@@ -38,8 +38,8 @@ pub spec fn are_conflicts_of(found: [Conflict], history: History) -> Bool {
       is_conflict(
         history.log,
         history.floor,
-        each.first.request(),
-        each.second.request(),
+        each.first.ticket(),
+        each.second.ticket(),
         each.from(),
       )
     }
@@ -77,7 +77,7 @@ fn find_trespasses(history: History, held: [Hold]) -> List<Trespass> {
   claim are_trespasses_of(result, history)
 
   prove every hold in held {
-    every time in hold.from..hold.to { holds_zone(history.log, hold.request(), time) }
+    every time in hold.from..hold.to { holds_zone(history.log, hold.ticket(), time) }
   }
 
   prove every stay in history.stays {
