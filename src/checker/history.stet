@@ -134,16 +134,12 @@ fn Reader.add(edit self, entry: Entry) {
   move_problem = @whereabouts.add(entry, line, @roster)
   pause_problem = @pauses.add(entry, line, @roster)
   life_problem = @roster.add(entry, line)
-  problems = [
-    // Trouble is a doubt already, and the runner may log it after the process's end.
-    if event is :trouble(_) { none } else { life_problem?.text },
-    turn_problem?.text,
-    move_problem?.text,
-    pause_problem?.text,
-  ]
-  for problem in problems {
-    if problem is some(text) { @doubts.push(Doubt { reason: "{source} {text}", line }) }
-  }
+
+  // Trouble is a doubt already, and the runner may log it after the process's end.
+  if event is not :trouble(_) { add_doubt(edit @doubts, source, life_problem?.text, line) }
+  add_doubt(edit @doubts, source, turn_problem?.text, line)
+  add_doubt(edit @doubts, source, move_problem?.text, line)
+  add_doubt(edit @doubts, source, pause_problem?.text, line)
 
   match event {
     :grant(holder, number, zone, expires) =>
@@ -155,10 +151,14 @@ fn Reader.add(edit self, entry: Entry) {
     }
     :begin(seed, options) => if @run is none { @run = Run { seed, options, began: at } }
     :start => if source is :controller(_) { @controller_starts.push(Mark { at, line }) }
-    :trouble(what) =>
-      @doubts.push(Doubt { reason: "{source} {printf.replace_control_chars(what)}", line })
+    :trouble(what) => add_doubt(edit @doubts, source, printf.replace_control_chars(what), line)
     :enter(_) | :exit(_) | :kill | :stop | :pause | :resume | :end(_) | :note(_) | :finish => {}
   }
+}
+
+// Adds nothing if there's no problem. That's so for nearly every line, which is why it's inline.
+inline fn add_doubt(edit doubts: List<Doubt>, source: Source, problem: Str?, line: Int) {
+  if problem is some(text) { doubts.push(Doubt { reason: "{source} {text}", line }) }
 }
 
 fn vehicle_of(source: Source) -> VehicleId {
