@@ -19,7 +19,7 @@ test "cover text changes only a report's excerpts, and adds its count" (
   lines = top + plain + bottom
   (verdict, report) = report_on(lines)
 
-  // What's typed may happen to be an entry, which is damage.
+  // What's typed may happen to be a record, which is damage.
   if (top + bottom).any(line => events.parse(line, docks) is not none) {
     expect verdict != :safe
     return

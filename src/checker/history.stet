@@ -1,6 +1,6 @@
 // Gathers what happened in a run from its log, one line at a time.
 import printf
-import records/events { Entry, Source, Time, VehicleId }
+import records/events { Record, Source, Time, VehicleId }
 import records/floor { Floor }
 import ./bounds { Bounds }
 import ./doubts { Doubt }
@@ -31,7 +31,7 @@ pub type History {
   pub readonly doubts: List<Doubt>,
   pub readonly line_count: Size,
   pub readonly cover_line_count: Size,
-  pub readonly log: ProofOnly<List<Entry>>,
+  pub readonly log: ProofOnly<List<Record>>,
   pub readonly text_places: ProofOnly<List<Int>>,
 }
   // No grant, release or stay is lost or made up in reading.
@@ -58,8 +58,8 @@ pub type Reader {
   roster: Roster = Roster.new(),
   whereabouts: Whereabouts = Whereabouts.new(),
   pauses: PauseTracker = PauseTracker.new(),
-  // The entries on the lines that could be read.
-  pub readonly log: ProofOnly<List<Entry>> = proof_only([]),
+  // The records on the lines that could be read.
+  pub readonly log: ProofOnly<List<Record>> = proof_only([]),
 }
   claim @roster.log == @log and @whereabouts.log == @log and @pauses.log == @log
   claim @bounds.log == @log and @layout.log == @log
@@ -74,7 +74,7 @@ pub type Reader {
       is_released(ticket, time, @releases) == log_releases(@log, ticket, time)
     }
   }
-  claim (@run is none) == every entry in @log { entry.event is not :begin(_, _) }
+  claim (@run is none) == every record in @log { record.event is not :begin(_, _) }
   claim (has_only_cover_text(@log, @layout.text_places, @layout.line_count) and is_undamaged(@log))
     == (@doubts.is_empty() and not @layout.owes_a_doubt())
 
@@ -96,9 +96,9 @@ pub fn Reader.new(floor: Floor) -> Reader {
 pub fn Reader.add_line(edit self, line: [u8], has_ending: Bool) {
   claim @layout.line_count == old @layout.line_count + 1
   claim if line.utf8() is some(text)
-      and events.parse(text, @floor) is some(entry)
-      and (has_ending or entry.event == :finish) {
-    @log == old @log + [entry]
+      and events.parse(text, @floor) is some(record)
+      and (has_ending or record.event == :finish) {
+    @log == old @log + [record]
   } else {
     @log == old @log
   }
@@ -112,28 +112,28 @@ pub fn Reader.add_line(edit self, line: [u8], has_ending: Bool) {
 
   parsed = if line.utf8() is some(text) { events.parse(text, @floor) } else { none }
   match parsed {
-    some(entry) if has_ending or entry.event == :finish => @add(entry)
+    some(record) if has_ending or record.event == :finish => @add(record)
     some(_) => @doubts.push(@layout.add_cut_line())
     none => if @layout.add_text() is some(doubt) { @doubts.push(doubt) }
   }
 }
 
-fn Reader.add(edit self, entry: Entry) {
-  proved require if entry.event is :grant(_, _, zone, _) { @floor.has(zone) }
-  claim @log == old @log + [entry] and @layout.line_count == old @layout.line_count + 1
+fn Reader.add(edit self, record: Record) {
+  proved require if record.event is :grant(_, _, zone, _) { @floor.has(zone) }
+  claim @log == old @log + [record] and @layout.line_count == old @layout.line_count + 1
   claim @layout.text_places == old @layout.text_places
 
-  Entry { at, source, event } = entry
-  @log = proof_only(@log + [entry])
-  if @layout.add_entry(entry) is some(doubt) { @doubts.push(doubt) }
+  Record { at, source, event } = record
+  @log = proof_only(@log + [record])
+  if @layout.add_record(record) is some(doubt) { @doubts.push(doubt) }
   line = @layout.line_count
-  @doubts.append(@bounds.add(entry, line))
+  @doubts.append(@bounds.add(record, line))
 
-  // The roster takes the entry last, since the others ask it about the lines above.
-  turn_problem = turns.problem_with(entry, @roster)
-  move_problem = @whereabouts.add(entry, line, @roster)
-  pause_problem = @pauses.add(entry, line, @roster)
-  life_problem = @roster.add(entry, line)
+  // The roster takes the record last, since the others ask it about the lines above.
+  turn_problem = turns.problem_with(record, @roster)
+  move_problem = @whereabouts.add(record, line, @roster)
+  pause_problem = @pauses.add(record, line, @roster)
+  life_problem = @roster.add(record, line)
 
   // Trouble is a doubt already, and the runner may log it after the process's end.
   if event is not :trouble(_) { add_doubt(edit @doubts, source, life_problem?.text, line) }

@@ -121,7 +121,7 @@ test "lines before the run's beginning, or after its end, are one doubt" {
     == [Doubt { reason: "the log goes on after the run's end", line: 6 }]
 }
 
-test "an entry among the cover text at the top is a doubt, at the beginning" {
+test "a record among the cover text at the top is a doubt, at the beginning" {
   history = read("Build 4\n0 runner note early\n\n{short_run}".lines())
   expect history.doubts
     == [Doubt { reason: "the log has lines before the run's beginning", line: 4 }]
@@ -149,7 +149,7 @@ test "cover text needn't be UTF-8" {
   expect history.doubts.is_empty() and history.cover_line_count == 2
 }
 
-test "an entry among the cover text at the bottom is a doubt, at that entry" {
+test "a record among the cover text at the bottom is a doubt, at that record" {
   history = read("{short_run}\nSigned off\n\n99 runner note late\nAnn".lines())
   expect history.doubts == [Doubt { reason: "the log goes on after the run's end", line: 8 }]
   expect history.cover_line_count == 3

@@ -1,6 +1,6 @@
 // Follows where the run lies in the file: its `begin` and `finish` lines, the cover text around
 // them, and any line that's out of place.
-import records/events { Entry }
+import records/events { Record }
 import ./doubts { Doubt }
 import ./rules { has_only_cover_text }
 
@@ -18,14 +18,14 @@ pub type Layout {
   // These two leave out the lines that are or may be cover text.
   last_line: Int? = none,
   line_after_finish: Int? = none,
-  pub readonly log: ProofOnly<List<Entry>> = proof_only([]),
-  // For each line that doesn't read as an entry, the number of entries above it.
+  pub readonly log: ProofOnly<List<Record>> = proof_only([]),
+  // For each line that doesn't read as a record, the number of records above it.
   pub readonly text_places: ProofOnly<List<Int>> = proof_only([]),
 }
   claim @log.size + @text_places.size <= @line_count
   claim every place in @text_places { 0 <= place <= @log.size }
-  claim @has_begin == any entry in @log { entry.event is :begin(_, _) }
-  claim @has_finish == any entry in @log { entry.event == :finish }
+  claim @has_begin == any record in @log { record.event is :begin(_, _) }
+  claim @has_finish == any record in @log { record.event == :finish }
   claim (@section == :above) == (not @has_begin and not @has_finish)
   claim if @section == :below { @has_finish }
   claim if @log.last()?.event == :finish { @section == :below }
@@ -48,15 +48,15 @@ pub fn Layout.new() -> Layout {
 }
 
 // Each line of the file goes to one of the next three methods, which returns any doubt about it.
-pub fn Layout.add_entry(edit self, entry: Entry) -> Doubt? {
-  claim @log == old @log + [entry] and @text_places == old @text_places
+pub fn Layout.add_record(edit self, record: Record) -> Doubt? {
+  claim @log == old @log + [record] and @text_places == old @text_places
   claim @line_count == old @line_count + 1
 
   is_first = @last_line is none
   @add_log_line()
-  @log = proof_only(@log + [entry])
+  @log = proof_only(@log + [record])
   line = @line_count
-  match entry.event {
+  match record.event {
     :begin(_, _) => {
       @section = :inside
       if @has_begin {
@@ -80,7 +80,7 @@ pub fn Layout.add_entry(edit self, entry: Entry) -> Doubt? {
   none
 }
 
-// Takes a line that reads as an entry, but has no line ending. It's never cover text, or a
+// Takes a line that reads as a record, but has no line ending. It's never cover text, or a
 // misplaced grant could go unnoticed.
 pub fn Layout.add_cut_line(edit self) -> Doubt {
   claim @log == old @log and @text_places == old @text_places
@@ -90,7 +90,7 @@ pub fn Layout.add_cut_line(edit self) -> Doubt {
   Doubt { reason: "the last line may have been cut short", line: @line_count }
 }
 
-// Takes a line that doesn't read as an entry.
+// Takes a line that doesn't read as a record.
 pub fn Layout.add_text(edit self) -> Doubt? {
   claim @log == old @log and @text_places == old @text_places + [@log.size]
   claim @line_count == old @line_count + 1

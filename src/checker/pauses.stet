@@ -1,5 +1,5 @@
 // Follows the processes as they're frozen and thawed. No hold or stay depends on this.
-import records/events { Entry, Source, Time, VehicleId }
+import records/events { Record, Source, Time, VehicleId }
 import ./marks { Mark }
 import ./roster { Roster, was_killed }
 
@@ -12,7 +12,7 @@ pub table Problem | text: Str {
 }
 
 // When the process's pause began, if it's in one.
-spec fn paused_since(log: [Entry], source: Source) -> Time? {
+spec fn paused_since(log: [Record], source: Source) -> Time? {
   last = log.last() else return none
   earlier = log[..log.size - 1]
   since = paused_since(earlier, source)
@@ -27,7 +27,7 @@ spec fn paused_since(log: [Entry], source: Source) -> Time? {
 
 // The rule: a process is paused only if it's neither paused nor killed, and resumed only if it was
 // paused by then.
-pub spec fn is_possible_pause_or_resume(log: [Entry], next: Entry) -> Bool {
+pub spec fn is_possible_pause_or_resume(log: [Record], next: Record) -> Bool {
   match next.event {
     :pause => paused_since(log, next.source) is none and not was_killed(log, next.source)
     :resume => paused_since(log, next.source) is some(from) and from <= next.at
@@ -41,7 +41,7 @@ pub type PauseTracker {
   pub readonly controller_lines: Int = 0,
   paused: Map<Source, Mark> = Map(),
   ended: List<Pause> = [],
-  pub readonly log: ProofOnly<List<Entry>> = proof_only([]),
+  pub readonly log: ProofOnly<List<Record>> = proof_only([]),
 }
   claim every source: Source { @paused.get(source)?.at == paused_since(@log, source) }
 
@@ -51,15 +51,15 @@ pub fn PauseTracker.new() -> PauseTracker {
   PauseTracker {}
 }
 
-// Takes each entry of the log in turn, and returns what's wrong with it, if anything. `roster` has
+// Takes each record of the log in turn, and returns what's wrong with it, if anything. `roster` has
 // the lines above it.
-pub fn PauseTracker.add(edit self, entry: Entry, line: Int, roster: Roster) -> Problem? {
+pub fn PauseTracker.add(edit self, record: Record, line: Int, roster: Roster) -> Problem? {
   proved require roster.log == @log
-  claim @log == old @log + [entry]
-  claim (result is none) == is_possible_pause_or_resume(old @log, entry)
+  claim @log == old @log + [record]
+  claim (result is none) == is_possible_pause_or_resume(old @log, record)
 
-  @log = proof_only(@log + [entry])
-  Entry { at, source, event } = entry
+  @log = proof_only(@log + [record])
+  Record { at, source, event } = record
   match event {
     :pause => {
       if source is :vehicle(_) { @vehicle_lines += 1 } else { @controller_lines += 1 }

@@ -14,7 +14,7 @@ pub table Verdict | exit_code: u8 | text: Str {
   inconclusive    | 3             | "INCONCLUSIVE"
 }
 
-// The verdict that a log deserves, by its entries and where its other lines are.
+// The verdict that a log deserves, by its records and where its other lines are.
 spec fn right_verdict(seen: History) -> Verdict {
   if has_conflict(seen.log, seen.floor) or has_trespass(seen.log) { return :unsafe }
   if is_whole(seen.log, seen.text_places, seen.line_count) { :safe } else { :inconclusive }

@@ -1,6 +1,6 @@
 // Follows each process from its start to its end. The other modules ask it whether a process has
 // been killed, halted or seen to end.
-import records/events { Entry, Source, Time }
+import records/events { Record, Source, Time }
 import ./marks { Mark }
 
 pub table Problem | text: Str {
@@ -11,17 +11,17 @@ pub table Problem | text: Str {
   too_late        | "has a line that's timed after its end"
 }
 
-// Here and in the other modules, a `log` is the entries so far, in the order of their lines.
-pub spec fn has_ended(log: [Entry], source: Source) -> Bool {
-  any entry in log { entry.source == source and entry.event is :end(_) }
+// Here and in the other modules, a `log` is the records so far, in the order of their lines.
+pub spec fn has_ended(log: [Record], source: Source) -> Bool {
+  any record in log { record.source == source and record.event is :end(_) }
 }
 
-pub spec fn was_killed(log: [Entry], source: Source) -> Bool {
-  any entry in log { entry.source == source and entry.event is :kill }
+pub spec fn was_killed(log: [Record], source: Source) -> Bool {
+  any record in log { record.source == source and record.event is :kill }
 }
 
 // A process is halted by its first `kill` or `stop` line.
-pub spec fn halted_at(log: [Entry], source: Source) -> Time? {
+pub spec fn halted_at(log: [Record], source: Source) -> Time? {
   last = log.last() else return none
   earlier = halted_at(log[..log.size - 1], source)
   if earlier is none and last.source == source and last.event is :kill | :stop { return last.at }
@@ -31,19 +31,19 @@ pub spec fn halted_at(log: [Entry], source: Source) -> Time? {
 // The rule: a process's first line is its only start, and nothing follows its end. No line is timed
 // before that start or after that end. The runner logs the start before anything that the process
 // says, and the end after all of it, so a line outside them shows a damaged log.
-pub spec fn is_within_life(log: [Entry], next: Entry) -> Bool {
+pub spec fn is_within_life(log: [Record], next: Record) -> Bool {
   next.source == :runner
-    or ((next.event is :start) == (every entry in log { entry.source != next.source })
+    or ((next.event is :start) == (every record in log { record.source != next.source })
       and not has_ended(log, next.source)
-      and every entry in log {
-        if entry.source == next.source and (entry.event is :start or next.event is :end(_)) {
-          entry.at <= next.at
+      and every record in log {
+        if record.source == next.source and (record.event is :start or next.event is :end(_)) {
+          record.at <= next.at
         }
       })
 }
 
-pub spec fn has_every_end(log: [Entry]) -> Bool {
-  every entry in log { entry.source == :runner or has_ended(log, entry.source) }
+pub spec fn has_every_end(log: [Record]) -> Bool {
+  every record in log { record.source == :runner or has_ended(log, record.source) }
 }
 
 // What one process's lines say of it. Only a damaged log kills or stops a process twice, so
@@ -59,26 +59,26 @@ data Life {
   has_ended: Bool = false,
 }
 
-spec fn Life.is_of(self, source: Source, log: [Entry]) -> Bool {
+spec fn Life.is_of(self, source: Source, log: [Record]) -> Bool {
   @has_ended == has_ended(log, source)
     and (@last_kill is not none) == was_killed(log, source)
-    and (every entry in log {
-      if entry.source == source {
-        entry.at <= @latest and (entry.event is not :start or entry.at <= @started)
+    and (every record in log {
+      if record.source == source {
+        record.at <= @latest and (record.event is not :start or record.at <= @started)
       }
     })
-    and (any entry in log { entry.source == source and entry.at == @latest })
-    and (@started == 0 or any entry in log {
-      entry.source == source and entry.event is :start and entry.at == @started
+    and (any record in log { record.source == source and record.at == @latest })
+    and (@started == 0 or any record in log {
+      record.source == source and record.event is :start and record.at == @started
     })
 }
 
 pub type Roster {
   // The runner has one too, though it has no start or end.
   lives: Map<Source, Life> = Map(),
-  pub readonly log: ProofOnly<List<Entry>> = proof_only([]),
+  pub readonly log: ProofOnly<List<Record>> = proof_only([]),
 }
-  claim every entry in @log { @lives.has(entry.source) }
+  claim every record in @log { @lives.has(record.source) }
   claim every source, life in @lives { life.is_of(source, @log) }
   claim every source: Source {
     @lives.get(source)?.first_halt?.at == halted_at(@log, source)
@@ -90,39 +90,39 @@ pub fn Roster.new() -> Roster {
   Roster {}
 }
 
-// Takes each entry of the log in turn, and returns what's wrong with it, if anything.
-pub fn Roster.add(edit self, entry: Entry, line: Int) -> Problem? {
-  claim @log == old @log + [entry]
-  claim (result is none) == is_within_life(old @log, entry)
-  claim (result == :after_end) == (entry.source != :runner and has_ended(old @log, entry.source))
+// Takes each record of the log in turn, and returns what's wrong with it, if anything.
+pub fn Roster.add(edit self, record: Record, line: Int) -> Problem? {
+  claim @log == old @log + [record]
+  claim (result is none) == is_within_life(old @log, record)
+  claim (result == :after_end) == (record.source != :runner and has_ended(old @log, record.source))
 
-  @log = proof_only(@log + [entry])
-  if edit @lives.get(entry.source) is some(life) {
-    problem = life.problem_with(entry)
-    life.add(entry, line)
+  @log = proof_only(@log + [record])
+  if edit @lives.get(record.source) is some(life) {
+    problem = life.problem_with(record)
+    life.add(record, line)
     return problem
   }
 
-  @lives.get_or_insert(entry.source, Life {}).add(entry, line)
-  if entry.event is :start or entry.source == :runner { none } else { :no_start }
+  @lives.get_or_insert(record.source, Life {}).add(record, line)
+  if record.event is :start or record.source == :runner { none } else { :no_start }
 }
 
-fn Life.problem_with(self, entry: Entry) -> Problem? {
-  if entry.source == :runner { return none }
+fn Life.problem_with(self, record: Record) -> Problem? {
+  if record.source == :runner { return none }
   if @has_ended { return :after_end }
-  if entry.event is :start { return :second_start }
-  if entry.at < @started { return :too_early }
-  if entry.event is :end(_) and entry.at < @latest { return :too_late }
+  if record.event is :start { return :second_start }
+  if record.at < @started { return :too_early }
+  if record.event is :end(_) and record.at < @latest { return :too_late }
   none
 }
 
-fn Life.add(edit self, entry: Entry, line: Int) {
-  mark = Mark { at: entry.at, line }
-  @latest = max(@latest, entry.at)
-  if entry.event is :start { @started = max(@started, entry.at) }
-  if entry.event is :kill | :stop and @first_halt is none { @first_halt = mark }
-  if entry.event is :kill { @last_kill = mark }
-  if entry.event is :end(_) { @has_ended = true }
+fn Life.add(edit self, record: Record, line: Int) {
+  mark = Mark { at: record.at, line }
+  @latest = max(@latest, record.at)
+  if record.event is :start { @started = max(@started, record.at) }
+  if record.event is :kill | :stop and @first_halt is none { @first_halt = mark }
+  if record.event is :kill { @last_kill = mark }
+  if record.event is :end(_) { @has_ended = true }
 }
 
 pub fn Roster.first_halt(self, source: Source) -> Mark? {

@@ -1,6 +1,6 @@
 // A vehicle's or the controller's processes take turns. The runner kills or stops each just once,
 // and only starts the next when the one that it killed has gone.
-import records/events { Entry, Source, VehicleId }
+import records/events { Record, Source, VehicleId }
 import ./roster { Roster, halted_at, has_ended, was_killed }
 
 pub table Problem | text: Str {
@@ -19,7 +19,7 @@ spec fn is_numbered_just_before(a: Source, b: Source) -> Bool {
 
 // The rule: a restart follows both the kill and the end of the process before it, and no process is
 // killed or stopped twice.
-pub spec fn is_in_turn(log: [Entry], next: Entry) -> Bool {
+pub spec fn is_in_turn(log: [Record], next: Record) -> Bool {
   match next.event {
     :start => every other: Source {
       if is_numbered_just_before(other, next.source) {
@@ -41,15 +41,15 @@ fn predecessor(source: Source) -> Source? {
   }
 }
 
-// What's wrong with the entry, if anything. `roster` has the lines above it.
-pub fn problem_with(entry: Entry, roster: Roster) -> Problem? {
-  claim (result is none) == is_in_turn(roster.log, entry)
+// What's wrong with the record, if anything. `roster` has the lines above it.
+pub fn problem_with(record: Record, roster: Roster) -> Problem? {
+  claim (result is none) == is_in_turn(roster.log, record)
 
-  match entry.event {
-    :start => if predecessor(entry.source) is some(previous) {
+  match record.event {
+    :start => if predecessor(record.source) is some(previous) {
       if not (roster.has_kill(previous) and roster.has_end(previous)) { return :out_of_turn }
     }
-    :kill | :stop => if roster.first_halt(entry.source) is not none { return :halted_twice }
+    :kill | :stop => if roster.first_halt(record.source) is not none { return :halted_twice }
     else => {}
   }
 

@@ -1,4 +1,4 @@
-// Runs the checks on a history. The claims here join what they find to the entries of the log.
+// Runs the checks on a history. The claims here join what they find to the records of the log.
 import records/events { VehicleId }
 import records/floor { Zone }
 import ./conflicts { Conflict, has_no_repeats }

@@ -1,5 +1,5 @@
 // Follows the vehicles in and out of zones, to find their stays.
-import records/events { Entry, Time, VehicleId }
+import records/events { Record, Time, VehicleId }
 import records/floor { Zone }
 import ./marks { Mark }
 import ./roster { Roster, halted_at }
@@ -11,16 +11,16 @@ pub table Problem | text: Str {
   left_too_early  | "left a zone before it entered it"
 }
 
-pub spec fn enters(entry: Entry, vehicle: VehicleId, zone: Zone) -> Bool {
-  entry.source == :vehicle(vehicle) and entry.event == :enter(zone)
+pub spec fn enters(record: Record, vehicle: VehicleId, zone: Zone) -> Bool {
+  record.source == :vehicle(vehicle) and record.event == :enter(zone)
 }
 
-spec fn leaves(entry: Entry, vehicle: VehicleId, zone: Zone) -> Bool {
-  entry.source == :vehicle(vehicle) and (entry.event == :exit(zone) or entry.event is :end(_))
+spec fn leaves(record: Record, vehicle: VehicleId, zone: Zone) -> Bool {
+  record.source == :vehicle(vehicle) and (record.event == :exit(zone) or record.event is :end(_))
 }
 
 // When the process entered the zone, if it hasn't left since.
-pub spec fn inside_since(log: [Entry], vehicle: VehicleId, zone: Zone) -> Time? {
+pub spec fn inside_since(log: [Record], vehicle: VehicleId, zone: Zone) -> Time? {
   last = log.last() else return none
   if leaves(last, vehicle, zone) { return none }
   earlier = inside_since(log[..log.size - 1], vehicle, zone)
@@ -29,14 +29,14 @@ pub spec fn inside_since(log: [Entry], vehicle: VehicleId, zone: Zone) -> Time? 
 
 // Whether `next` ends a stay that includes `time`. A stay with no exit lasts until the process is
 // halted, or else until its end.
-spec fn ends_stay(log: [Entry], next: Entry, vehicle: VehicleId, zone: Zone, time: Int) -> Bool {
+spec fn ends_stay(log: [Record], next: Record, vehicle: VehicleId, zone: Zone, time: Int) -> Bool {
   to = if next.event is :end(_) { halted_at(log, next.source) else next.at } else { next.at }
   leaves(next, vehicle, zone)
     and inside_since(log, vehicle, zone) is some(from)
     and (time == from or from <= time < to)
 }
 
-pub spec fn has_ended_stay(log: [Entry], vehicle: VehicleId, zone: Zone, time: Int) -> Bool {
+pub spec fn has_ended_stay(log: [Record], vehicle: VehicleId, zone: Zone, time: Int) -> Bool {
   last = log.last() else return false
   earlier = log[..log.size - 1]
   ends_stay(earlier, last, vehicle, zone, time) or has_ended_stay(earlier, vehicle, zone, time)
@@ -44,14 +44,14 @@ pub spec fn has_ended_stay(log: [Entry], vehicle: VehicleId, zone: Zone, time: I
 
 // The rule: a process is inside a zone from when it enters until it leaves. If the log stops first,
 // it's inside until it was halted, or else only the instant of entering is known.
-pub spec fn is_inside(log: [Entry], vehicle: VehicleId, zone: Zone, time: Int) -> Bool {
+pub spec fn is_inside(log: [Record], vehicle: VehicleId, zone: Zone, time: Int) -> Bool {
   has_ended_stay(log, vehicle, zone, time)
     or (inside_since(log, vehicle, zone) is some(from)
       and (time == from or from <= time < (halted_at(log, :vehicle(vehicle)) else from)))
 }
 
 // A process enters only a zone that it isn't in, and exits only one that it entered by then.
-pub spec fn is_possible_move(log: [Entry], next: Entry) -> Bool {
+pub spec fn is_possible_move(log: [Record], next: Record) -> Bool {
   :vehicle(vehicle) = next.source else return true
   match next.event {
     :enter(zone) => inside_since(log, vehicle, zone) is none
@@ -66,7 +66,7 @@ pub spec fn has_stay(stays: [Stay], vehicle: VehicleId, zone: Zone, time: Int) -
   }
 }
 
-pub spec fn are_stays_of(stays: [Stay], log: [Entry]) -> Bool {
+pub spec fn are_stays_of(stays: [Stay], log: [Record]) -> Bool {
   every vehicle: VehicleId {
     every zone: Zone {
       every time: Int {
@@ -82,7 +82,7 @@ data Visit { zone: Zone, entered: Mark }
 pub type Whereabouts {
   visits: Map<VehicleId, List<Visit>> = Map(),
   stays: List<Stay> = [],
-  pub readonly log: ProofOnly<List<Entry>> = proof_only([]),
+  pub readonly log: ProofOnly<List<Record>> = proof_only([]),
 }
   claim every vehicle: VehicleId { are_visits_of(@visits.get(vehicle) else [], vehicle, @log) }
   claim every vehicle: VehicleId {
@@ -93,7 +93,7 @@ pub type Whereabouts {
     }
   }
 
-spec fn are_visits_of(visits: [Visit], vehicle: VehicleId, log: [Entry]) -> Bool {
+spec fn are_visits_of(visits: [Visit], vehicle: VehicleId, log: [Record]) -> Bool {
   (every visit in visits { inside_since(log, vehicle, visit.zone) == visit.entered.at })
     and (every zone: Zone {
       inside_since(log, vehicle, zone) is none or any visit in visits { visit.zone == zone }
@@ -109,18 +109,18 @@ pub fn Whereabouts.new() -> Whereabouts {
   Whereabouts {}
 }
 
-// Takes each entry of the log in turn, and returns what's wrong with it, if anything. `roster` has
+// Takes each record of the log in turn, and returns what's wrong with it, if anything. `roster` has
 // the lines above it.
-pub fn Whereabouts.add(edit self, entry: Entry, line: Int, roster: Roster) -> Problem? {
+pub fn Whereabouts.add(edit self, record: Record, line: Int, roster: Roster) -> Problem? {
   proved require roster.log == @log
-  claim @log == old @log + [entry]
-  claim (result is none) == is_possible_move(old @log, entry)
+  claim @log == old @log + [record]
+  claim (result is none) == is_possible_move(old @log, record)
 
-  @log = proof_only(@log + [entry])
-  mark = Mark { at: entry.at, line }
-  :vehicle(vehicle) = entry.source else return none
+  @log = proof_only(@log + [record])
+  mark = Mark { at: record.at, line }
+  :vehicle(vehicle) = record.source else return none
 
-  match entry.event {
+  match record.event {
     :enter(zone) => {
       edit visits = @visits.get_or_insert(vehicle, [])
       if visits.any(visit => visit.zone == zone) { return :already_inside }
@@ -134,7 +134,7 @@ pub fn Whereabouts.add(edit self, entry: Entry, line: Int, roster: Roster) -> Pr
     }
     // A halted vehicle's stays end there and then, though its holds don't.
     :end(_) => if @visits.swap_remove(vehicle) is some(visits) {
-      add_stays(edit @stays, vehicle, visits, roster.first_halt(entry.source) else mark)
+      add_stays(edit @stays, vehicle, visits, roster.first_halt(record.source) else mark)
     }
     else => {}
   }
@@ -201,13 +201,13 @@ pub fn Whereabouts.into_stays(take self, roster: Roster) -> List<Stay> {
 }
 
 // The harm: a vehicle that has entered a zone counts as inside it, until a line says that it left.
-pub proof fn entering_counts(log: [Entry], i: Int, vehicle: VehicleId, zone: Zone, time: Int) {
+pub proof fn entering_counts(log: [Record], i: Int, vehicle: VehicleId, zone: Zone, time: Int) {
   require 0 <= i < log.size, enters(log[i], vehicle, zone), is_possible_move(log[..i], log[i])
   claim is_inside(log, vehicle, zone, log[i].at)
   claim every j in i + 1..log.size {
-    if log[j] == Entry { ..log[j], source: :vehicle(vehicle), event: :exit(zone) }
+    if log[j] == Record { ..log[j], source: :vehicle(vehicle), event: :exit(zone) }
         and log[i].at <= time < log[j].at
-        and every entry in log[i + 1..j] { not leaves(entry, vehicle, zone) } {
+        and every record in log[i + 1..j] { not leaves(record, vehicle, zone) } {
       is_inside(log, vehicle, zone, time)
     }
   }
@@ -218,23 +218,23 @@ pub proof fn entering_counts(log: [Entry], i: Int, vehicle: VehicleId, zone: Zon
 // This is the induction behind `entering_counts`, which can't do its own: `is_inside` doesn't say
 // whether a stay is still open or has ended, and the step to the next line has to know which.
 proof fn entering_counts_by_induction(
-  log: [Entry],
+  log: [Record],
   i: Int,
   vehicle: VehicleId,
   zone: Zone,
   time: Int,
 ) {
   require 0 <= i < log.size, enters(log[i], vehicle, zone), is_possible_move(log[..i], log[i])
-  claim if every entry in log[i + 1..] { not leaves(entry, vehicle, zone) } {
+  claim if every record in log[i + 1..] { not leaves(record, vehicle, zone) } {
     inside_since(log, vehicle, zone) == log[i].at
   } else {
     has_ended_stay(log, vehicle, zone, log[i].at)
   }
 
   claim every j in i + 1..log.size {
-    if log[j] == Entry { ..log[j], source: :vehicle(vehicle), event: :exit(zone) }
+    if log[j] == Record { ..log[j], source: :vehicle(vehicle), event: :exit(zone) }
         and log[i].at <= time < log[j].at
-        and every entry in log[i + 1..j] { not leaves(entry, vehicle, zone) } {
+        and every record in log[i + 1..j] { not leaves(record, vehicle, zone) } {
       has_ended_stay(log, vehicle, zone, time)
     }
   }
@@ -246,9 +246,14 @@ proof fn entering_counts_by_induction(
 
 // The opposite harm: however late a process's end is, it isn't inside a zone after it was halted,
 // unless it says so itself.
-pub proof fn a_late_end_lengthens_no_stay(log: [Entry], vehicle: VehicleId, zone: Zone, time: Int) {
+pub proof fn a_late_end_lengthens_no_stay(
+  log: [Record],
+  vehicle: VehicleId,
+  zone: Zone,
+  time: Int,
+) {
   require halted_at(log, :vehicle(vehicle)) is some(halt) and halt <= time
-  claim every end: Entry {
+  claim every end: Record {
     if end.event is :end(_) and is_inside(log + [end], vehicle, zone, time) {
       has_ended_stay(log, vehicle, zone, time) or inside_since(log, vehicle, zone) == time
     }

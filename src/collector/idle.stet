@@ -1,12 +1,12 @@
 // Works out how long the floor has stood still, by the times at which vehicles entered zones. Those
 // can be read late, and out of order.
 import chaos/schedule { Span }
-import records/events { Entry, Time }
+import records/events { Record, Time }
 
 // Some vehicle entered a zone after `from`, and no more than `limit` after it.
-spec fn has_entry_within(log: [Entry], from: Int, limit: Span) -> Bool {
-  any entry in log {
-    entry.event is :enter(_) and from < entry.at <= from + limit.micros()
+spec fn has_entry_within(log: [Record], from: Int, limit: Span) -> Bool {
+  any record in log {
+    record.event is :enter(_) and from < record.at <= from + limit.micros()
   }
 }
 
@@ -17,15 +17,15 @@ pub type IdleTimer {
   moving_until: Time,
   // The entries that may be later than that.
   pending: List<Time> = [],
-  pub readonly log: ProofOnly<List<Entry>> = proof_only([]),
+  pub readonly log: ProofOnly<List<Record>> = proof_only([]),
 }
   claim @began <= @moving_until
   claim every from in @began..@moving_until { has_entry_within(@log, from, @limit) }
-  claim every entry in @log {
-    if entry.event is :enter(_) { entry.at <= @moving_until or @pending.has(entry.at) }
+  claim every record in @log {
+    if record.event is :enter(_) { record.at <= @moving_until or @pending.has(record.at) }
   }
   claim every at in @pending {
-    any entry in @log { entry.event is :enter(_) and entry.at == at }
+    any record in @log { record.event is :enter(_) and record.at == at }
   }
 
 // The rule: between the run's beginning and `now`, more than the limit passed with no entry.
@@ -40,11 +40,11 @@ pub fn IdleTimer.new(began: Time, limit: Span) -> IdleTimer {
 }
 
 // Takes each line of the log in turn.
-pub fn IdleTimer.add(edit self, entry: Entry) {
-  claim @log == old @log + [entry] and @began == old @began and @limit == old @limit
+pub fn IdleTimer.add(edit self, record: Record) {
+  claim @log == old @log + [record] and @began == old @began and @limit == old @limit
 
-  @log = proof_only(@log + [entry])
-  if entry.event is :enter(_) { @pending.push(entry.at) }
+  @log = proof_only(@log + [record])
+  if record.event is :enter(_) { @pending.push(record.at) }
 }
 
 // The last instant at which the floor hasn't yet stood still for too long, by the lines so far. An

@@ -6,7 +6,12 @@ fn deadline_after(times: [Time]) -> Int {
   zone = floors.parse("dock 0 0 4 4").zones[0]
   var timer = IdleTimer.new(100, 1ms)
   for at in times {
-    timer.add(Entry { at, source: :vehicle(VehicleId { number: 1, life: 1 }), event: :enter(zone) })
+    timer.add(Record {
+      at,
+      source: :vehicle(VehicleId { number: 1, life: 1 }),
+      event: :enter(zone),
+    })
+
     _ = timer.deadline()
   }
 

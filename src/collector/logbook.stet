@@ -1,7 +1,7 @@
 // The run's log file.
 import io
 import chaos/schedule { Span }
-import records/events { Entry, Event, Source }
+import records/events { Event, Record, Source }
 import records/floor { Floor }
 import ./idle { IdleTimer }
 
@@ -24,17 +24,17 @@ pub type Logbook {
 }
   claim if @has_long_grant { @shows_trouble() }
 
-// The run will end, and its log has a trouble line. The timer is given every entry of the log.
+// The run will end, and its log has a trouble line. The timer is given every record of the log.
 spec fn Logbook.shows_trouble(self) -> Bool {
-  @has_trouble and any entry in @idle.log { entry.event is :trouble(_) }
+  @has_trouble and any record in @idle.log { record.event is :trouble(_) }
 }
 
-fn is_long_grant(entry: Entry, lease: Span) -> Bool {
+fn is_long_grant(record: Record, lease: Span) -> Bool {
   claim result
-    == (entry.event is :grant(_, _, _, expires) and expires > entry.at + 100 * lease.micros())
+    == (record.event is :grant(_, _, _, expires) and expires > record.at + 100 * lease.micros())
 
-  :grant(_, _, _, expires) = entry.event else return false
-  i128(expires - entry.at) > i128(lease.micros()) * max_leases
+  :grant(_, _, _, expires) = record.event else return false
+  i128(expires - record.at) > i128(lease.micros()) * max_leases
 }
 
 // Creates the file, and logs the run's beginning.
@@ -42,35 +42,35 @@ pub fn Logbook.begin(path: Path, floor: Floor, seed: u64, options: Str, limits: 
   file = io.create_new(path, replacing: none)
   at = Clock.monotonic_micros()
   var log = Logbook { floor, idle: IdleTimer.new(at, limits.max_idle), lease: limits.lease, file }
-  log.add_all([Entry { at, source: :runner, event: :begin(seed, options) }])
+  log.add_all([Record { at, source: :runner, event: :begin(seed, options) }])
   log
 }
 
-fn Logbook.write(edit self, entry: Entry) {
-  @unwritten.add(entry.line(@floor))
-  @idle.add(entry)
-  if entry.event is :trouble(_) { @has_trouble = true }
+fn Logbook.write(edit self, record: Record) {
+  @unwritten.add(record.line(@floor))
+  @idle.add(record)
+  if record.event is :trouble(_) { @has_trouble = true }
 }
 
-pub fn Logbook.add_all(edit self, entries: [Entry]) {
-  claim if entries.any(entry => is_long_grant(entry, @lease)) {
+pub fn Logbook.add_all(edit self, records: [Record]) {
+  claim if records.any(record => is_long_grant(record, @lease)) {
     @shows_trouble()
   } else {
-    @idle.log == old @idle.log + entries
+    @idle.log == old @idle.log + records
   }
 
-  for entry in entries {
-    @write(entry)
-    if not @has_long_grant and is_long_grant(entry, @lease) {
+  for record in records {
+    @write(record)
+    if not @has_long_grant and is_long_grant(record, @lease) {
       event: Event = :trouble("granted a zone for more than {max_leases} times --lease")
-      @write(Entry { at: Clock.monotonic_micros(), source: entry.source, event })
+      @write(Record { at: Clock.monotonic_micros(), source: record.source, event })
       @has_long_grant = true
     }
   }
 }
 
 pub fn Logbook.add(edit self, source: Source, event: Event) {
-  @add_all([Entry { at: Clock.monotonic_micros(), source, event }])
+  @add_all([Record { at: Clock.monotonic_micros(), source, event }])
 }
 
 // The time after which the floor will have stood still for too long, by what's been logged.

@@ -1,8 +1,8 @@
-// Turns what one child writes into entries for the run's log.
+// Turns what one child writes into records for the run's log.
 import children { Stream }
 import streams { LineReader }
 import system
-import records/events { Entry, Source, Time }
+import records/events { Record, Source, Time }
 import records/floor { Floor }
 
 pub type Output {
@@ -21,20 +21,20 @@ pub fn Output.new(source: Source, started: Time) -> Output {
   }
 }
 
-// Takes a chunk that was read by `now`, and returns an entry for each line that it completes.
+// Takes a chunk that was read by `now`, and returns a record for each line that it completes.
 pub fn Output.add(
   edit self,
   stream: Stream,
   take bytes: List<u8>,
   now: Time,
   floor: Floor,
-) -> List<Entry> {
+) -> List<Record> {
   @read_lines(stream, bytes, false)
     .map(line => if stream == :output { @event(line, now, floor) } else { @note(line, now) })
 }
 
 // Returns what the child wrote after its last line endings.
-pub fn Output.finish(edit self, was_killed: Bool, now: Time, floor: Floor) -> List<Entry> {
+pub fn Output.finish(edit self, was_killed: Bool, now: Time, floor: Floor) -> List<Record> {
   // A kill can cut a line anywhere, and "enter A1" may be the start of "enter A1-east". A child
   // logs before it acts, so nothing has come of such a line.
   last = @read_lines(:output, [], true).map(line => {
@@ -60,13 +60,13 @@ fn Output.read_lines(
   lines
 }
 
-fn Output.note(self, line: Str, now: Time) -> Entry {
-  Entry { at: now, source: @source, event: :note(line) }
+fn Output.note(self, line: Str, now: Time) -> Record {
+  Record { at: now, source: @source, event: :note(line) }
 }
 
 // A line that isn't an event is never skipped, since it may have been meant as a grant.
-fn Output.event(self, line: Str, now: Time, floor: Floor) -> Entry {
-  trouble = Entry {
+fn Output.event(self, line: Str, now: Time, floor: Floor) -> Record {
+  trouble = Record {
     at: now,
     source: @source,
     event: :trouble("wrote a line that isn't an event: {line}"),
@@ -78,11 +78,11 @@ fn Output.event(self, line: Str, now: Time, floor: Floor) -> Entry {
 
   // Times from another clock would hide conflicts, or invent them.
   if not (@started <= at <= now) {
-    return Entry {
+    return Record {
       ..trouble,
       event: :trouble("isn't using the monotonic clock, in microseconds: {line}"),
     }
   }
 
-  Entry { at, source: @source, event }
+  Record { at, source: @source, event }
 }

@@ -6,13 +6,13 @@ fn lanes() -> Floor { floors.parse("A1 0 0 4 4\nA1-east 3 0 9 4") }
 // The log of a vehicle that starts at time 10, writes these chunks by 50, and has ended by 60.
 fn logged(stream: Stream, chunks: [Str], was_killed: Bool = false) -> Text {
   floor = lanes()
-  var output = Output.new(:vehicle(VehicleId { number: 1, life: 2 }), 10), entries = List<Entry>()
+  var output = Output.new(:vehicle(VehicleId { number: 1, life: 2 }), 10), records = List<Record>()
   for chunk in chunks {
-    entries.append(output.add(stream, copy chunk.bytes, 50, floor))
+    records.append(output.add(stream, copy chunk.bytes, 50, floor))
   }
 
-  entries.append(output.finish(was_killed, 60, floor))
-  entries.map(entry => entry.line(floor)).join("")
+  records.append(output.finish(was_killed, 60, floor))
+  records.map(record => record.line(floor)).join("")
 }
 
 test "events keep their own times, wherever the chunks end" {

@@ -31,7 +31,8 @@ pub type Event =
   | trouble(Text)  // The log can't be relied on.
   | finish
 
-pub data Entry { at: Time, source: Source, event: Event }
+// What one of the log's own lines says.
+pub data Record { at: Time, source: Source, event: Event }
 
 pub VehicleId is Shown {
   fn text(self) -> Text { "v{@number}.{@life}" }
@@ -134,18 +135,18 @@ fn parse_event(text: Str, source: Source, floor: Floor) -> Event? {
   }
 }
 
-pub fn parse(line: Str, floor: Floor) -> Entry? {
+pub fn parse(line: Str, floor: Floor) -> Record? {
   claim if result?.event is some(:grant(_, _, zone, _)) { floor.has(zone) }
 
   // A line is never taken for another kind, so a grant is either read as one or refused.
-  claim if result is some(entry) {
-    line.cut(' ').1?.cut(' ').1 is some(text) and text.word_list().first() == keyword(entry.event)
+  claim if result is some(record) {
+    line.cut(' ').1?.cut(' ').1 is some(text) and text.word_list().first() == keyword(record.event)
   }
 
   (time, after_time) = line.cut(' ')
   (name, event) = (try after_time).cut(' ')
   source = try parse_source(name)
-  Entry { at: try parse_time(time), source, event: try parse_event(try event, source, floor) }
+  Record { at: try parse_time(time), source, event: try parse_event(try event, source, floor) }
 }
 
 pub fn Event.text(self, floor: Floor) -> Text {
@@ -170,4 +171,4 @@ pub fn Event.text(self, floor: Floor) -> Text {
 // Free text can't be allowed to begin another line, which could pass for an event.
 fn one_line(text: Str) -> Text { printf.replace_control_chars(text.replace("\t", " ")) }
 
-pub fn Entry.line(self, floor: Floor) -> Text { "{@at} {@source} {@event.text(floor)}\n" }
+pub fn Record.line(self, floor: Floor) -> Text { "{@at} {@source} {@event.text(floor)}\n" }

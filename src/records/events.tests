@@ -27,7 +27,7 @@ test "each kind of line reads back as it was written" {
 test "a grant's fields are its holder, ticket, zone and expiry" {
   holder = VehicleId { number: 7, life: 2 }
   expect parse("3 controller.4 grant v7.2 15 ramp 900", docks())
-    == Entry { at: 3, source: :controller(4), event: :grant(holder, 15, docks().zones[1], 900) }
+    == Record { at: 3, source: :controller(4), event: :grant(holder, 15, docks().zones[1], 900) }
 }
 
 test "a line that isn't an event of its source is refused" {
@@ -63,12 +63,12 @@ test "a child can't log a pause or a resume" {
 }
 
 test "a note is one line, whatever it holds" (text: Text) {
-  line = Entry { at: 1, source: :controller(1), event: :note("{text}\n2 v1.1 kill") }.line(docks())
+  line = Record { at: 1, source: :controller(1), event: :note("{text}\n2 v1.1 kill") }.line(docks())
   [only] = line.lines() else panic("it's several lines")
   expect parse(only, docks())?.event is some(:note(_))
 }
 
-test "whatever the numbers are, an entry reads back as itself" (
+test "whatever the numbers are, a record reads back as itself" (
   at: Time,
   expires: Time,
   ticket: Size,
@@ -77,14 +77,14 @@ test "whatever the numbers are, an entry reads back as itself" (
 ) {
   id = VehicleId { number, life }
   zone = docks().zones[each(0, 1)]
-  entries = [
-    Entry { at, source: :controller(number), event: :grant(id, ticket, zone, expires) },
-    Entry { at, source: :vehicle(id), event: :release(ticket, zone) },
-    Entry { at, source: :vehicle(id), event: :enter(zone) },
-    Entry { at, source: :vehicle(id), event: :exit(zone) },
-    Entry { at, source: :vehicle(id), event: :kill },
+  records = [
+    Record { at, source: :controller(number), event: :grant(id, ticket, zone, expires) },
+    Record { at, source: :vehicle(id), event: :release(ticket, zone) },
+    Record { at, source: :vehicle(id), event: :enter(zone) },
+    Record { at, source: :vehicle(id), event: :exit(zone) },
+    Record { at, source: :vehicle(id), event: :kill },
   ]
-  for entry in entries {
-    expect parse(entry.line(docks()).trim_end(), docks()) == entry
+  for record in records {
+    expect parse(record.line(docks()).trim_end(), docks()) == record
   }
 }
