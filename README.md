@@ -135,7 +135,8 @@ numbers. Zones that only touch don't intersect.
     dock 0 0 40 25
     ramp 35 10 60 15  # This reaches into the dock.
 
-`--controller PROGRAM` and `--vehicle PROGRAM` replace the built-in programs. They're started as
+`--controller PROGRAM` and `--vehicle PROGRAM` replace the built-in programs. The runner defines the
+protocol and the log's format, so a real controller needs an adapter. The two programs are started as
 
     PROGRAM --floor FILE --socket PATH --state FILE --lease-ms N
     PROGRAM --floor FILE --socket PATH --id VEHICLE --seed N --lease-ms N
