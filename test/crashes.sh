@@ -8,8 +8,7 @@ set -eu
 expect_crash() {
   folder=$1 how=$2
   shift 2
-  expect_exit 3 with_pid_file runner "$PROGRAM" run --out "$folder" --lease 30s "$@" \
-    > report
+  expect_exit 3 with_pid_file runner "$PROGRAM" run --out "$folder" --lease 30s "$@" > report
   test "$(grep -c ' trouble ' "$folder/run.log")" = 1
   grep -q "^DOUBT (seed [0-9]*): v2.1 ended by itself ($how)\$" report
 }

@@ -136,11 +136,9 @@ test "a run has trouble exactly when the floor stood still, however late the run
   suspended_at: Ticks,
   suspended_for: Ticks,
 ) with scenarios {
-  with_soak(
-    floor,
-    child,
-    () => expect_right_verdict(entries, last_gap, suspended_at, suspended_for),
-  )
+  with_soak(floor, child, () => {
+    expect_right_verdict(entries, last_gap, suspended_at, suspended_for)
+  })
 }
 
 test "entries that were read late count, and don't excuse a gap between them" with scenarios {

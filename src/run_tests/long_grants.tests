@@ -132,8 +132,7 @@ test "the limit of 100 leases is exact, even where that's more than a Duration h
   lease = each(1_000_000, 1500, 20_000_000_000_000_000)
   phase = each(Phase.all)
   excess = each(Excess.exactly, :just_over)
-  with_soak(floor, child, () => expect_first_long_grant_flagged(lease, [
-    (phase, :exactly),
-    (phase, excess),
-  ]))
+  with_soak(floor, child, () => {
+    expect_first_long_grant_flagged(lease, [(phase, :exactly), (phase, excess)])
+  })
 }
